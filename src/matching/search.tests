@@ -1,0 +1,78 @@
+fn found(ids: [Text], text: Str) -> List<Text> { Finder(Set.of(ids)).ids_in(text).keys().sorted() }
+
+test "an ID is found at the edges of the text, and between spaces or punctuation" {
+  before = each("", " ", "\n", "\"", "[", ":", "=", "#", "_", ".", "\\", "«", "\u{a0}")
+  after = each("", " ", "\n", "\"", "]", ",", ";", "_", ".", "»", "\u{a0}")
+  expect found(["AB-12"], "{before}AB-12{after}") == ["AB-12"]
+}
+
+test "an ID isn't found beside a letter, a digit, a dash or a slash" {
+  neighbor = each("a", "z", "A", "Z", "0", "9", "-", "/", "é", "線", "٣", "–")
+  expect found(["AB-12"], "to {neighbor}AB-12 now").is_empty()
+  expect found(["AB-12"], "to AB-12{neighbor} now").is_empty()
+}
+
+test "an ID and a longer one that begins with it are told apart" {
+  longer = "AB-12" + each("3", "-A", "/1", ".1", "_B", " B")
+  expect found(["AB-12", longer], "to {longer}") == [longer]
+  expect found([longer, "AB-12"], "to AB-12") == ["AB-12"]
+  expect found(["AB-12", longer], "{longer}, AB-12") == ["AB-12", longer]
+}
+
+// A prefix of an ID isn't that ID, and nor is the ID in another case.
+expect found(["AB-123"], "AB-12").is_empty()
+expect found(["AB-123"], "ab-123").is_empty()
+
+// An occurrence that doesn't count hides no other.
+expect found(["AB-12"], "AB-123 AB-12") == ["AB-12"]
+expect found(["AB", "AB.1"], "AB.12") == ["AB"]
+expect found(["A B", "B C"], "xA B C") == ["B C"]
+
+// Only a prefix gives way to a longer ID.
+expect found(["77", "AB.77"], "AB.77") == ["77", "AB.77"]
+
+expect found(["AB"], "AB AB") == ["AB"]
+expect found([], "AB").is_empty()
+
+// With so few characters, generated IDs often occur, overlap and begin with one another.
+table Symbol | text: Str | is_boundary: Bool {
+  letter     | "a"       | false
+  accented   | "é"       | false
+  digit      | "1"       | false
+  dash       | "-"       | false
+  slash      | "/"       | false
+  dot        | "."       | true
+  space      | " "       | true
+}
+
+type Id = List<Symbol> where 1 <= it.size <= 4
+type Piece = id(u8) | symbol(Symbol) | gap
+
+fn spelled(symbols: [Symbol]) -> Text { symbols.map(symbol => symbol.text).join("") }
+
+fn is_alone_at(id: [Symbol], text: [Symbol], start: Int) -> Bool {
+  end = start + id.size
+  end <= text.size
+    and text[start..end] == id
+    and (start == 0 or text[start - 1].is_boundary)
+    and (end == text.size or text[end].is_boundary)
+}
+
+test "finds what trying every ID at every place finds" (ids: List<Id>, pieces: List<Piece>) {
+  var text = List<Symbol>()
+  for piece in pieces {
+    match piece {
+      :id(pick) => if not ids.is_empty() { text.extend(ids[Int(pick) % ids.size]) }
+      :symbol(symbol) => text.push(symbol)
+      :gap => text.push(:space)
+    }
+  }
+
+  var expected = Set<Text>()
+  for start in 0..text.size {
+    here = ids.filter(id => is_alone_at(id, text, start))
+    if here.max_by(id => id.size) is some(id) { expected.add(spelled(id)) }
+  }
+
+  expect found(ids.map(id => spelled(id)), spelled(text)) == expected.keys().sorted()
+}
