@@ -5,4 +5,5 @@ limits src/main.stet
   may read args
 
 // The layers only compute: they can reach no files, and can't import the command.
+folder src/config restricted
 folder src/matching restricted

@@ -1,0 +1,16 @@
+// Splits a device's configuration dump into interface blocks.
+pub module
+
+import ./indented
+
+// Returns each interface's lines by its name, in the dump's order. An interface that's declared
+// twice is still one interface, so that it can't be linked to itself.
+pub fn interface_blocks(text: Str) -> Map<Text, Text> {
+  lines = text.lines()
+  var blocks = Map<Text, Text>()
+  indented.each_interface_line(lines, (name, line) => {
+    blocks.get_or_insert(name, "").add("{line}\n")
+  })
+
+  blocks
+}

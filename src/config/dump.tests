@@ -1,0 +1,54 @@
+fn blocks_of(text: Str) -> List<(Text, Text)> {
+  interface_blocks(text).map((name, block) => (name, block))
+}
+
+fn names_in(text: Str) -> List<Text> { interface_blocks(text).keys() }
+
+test "a block is an interface line and the indented lines below it" {
+  ending = each("\n", "\r\n")
+  text = """
+    hostname r1
+    interface Gi0/1
+     description AB-1
+     !
+
+    \tshutdown
+    interface Gi0/2
+    router bgp 1
+     neighbor 10.0.0.1 description AB-2
+    interface Gi0/3
+     description AB-3
+    """
+  expect blocks_of(text.replace("\n", ending)) == [
+    ("Gi0/1", "interface Gi0/1\n description AB-1\n !\n\n\tshutdown\n"),
+    ("Gi0/2", "interface Gi0/2\n"),
+    ("Gi0/3", "interface Gi0/3\n description AB-3\n"),
+  ]
+}
+
+test "a separator ends a block, even if indented lines follow" {
+  expect blocks_of("interface e0\n mtu 9\n{each("!", "#")}\n ip route AB-1")
+    == [("e0", "interface e0\n mtu 9\n")]
+}
+
+test "a block that isn't indented runs to its exit" {
+  expect blocks_of("interface e0\nmtu 9\ndescription AB-1\nexit\nsnmp AB-2")
+    == [("e0", "interface e0\nmtu 9\ndescription AB-1\n")]
+}
+
+test "an empty block doesn't run to another section's exit" {
+  between = each("!\nvlan 2", "#\nvlan 2", "vlan 2\n name x", "interface e1")
+  expect blocks_of("interface e0\n{between}\nname AB-1\nexit")[0] == ("e0", "interface e0\n")
+}
+
+test "an interface that's declared twice has one block" {
+  expect blocks_of("interface e0\n a\n!\ninterface  e0 \n b")
+    == [("e0", "interface e0\n a\ninterface  e0 \n b\n")]
+}
+
+expect names_in("interface ethernet 1/1\ninterface Se0/0.1 point-to-point")
+  == ["ethernet 1/1", "Se0/0.1"]
+
+expect names_in("router ospf 1\n area 0\n  interface Gi0/1\n   cost 5").is_empty()
+expect names_in("interface\ninterface-profile a\ninterfaces b").is_empty()
+expect names_in("").is_empty()
