@@ -7,3 +7,4 @@ limits src/main.stet
 // The layers only compute: they can reach no files, and can't import the command.
 folder src/config restricted
 folder src/matching restricted
+folder src/report restricted
