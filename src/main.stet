@@ -29,7 +29,19 @@ fn read_inventory(options: Options) -> Set<Text> {
   inventory.from_list(io.read_text(options.inventory.path()))
 }
 
+// Saving over an input would destroy it, and a table among the dumps would be read as one next
+// time.
+fn is_output_an_input(options: Options) -> Bool {
+  out = options.out.path()
+  io.is_same_file(out, options.inventory.path()) or io.is_within(out, options.configs.path())
+}
+
 fn run(options: Options) {
+  clashes = is_output_an_input(options) catch e { fail Failure.bad_input("{e}") }
+  if clashes {
+    fail Failure.bad_input("--out can't be the inventory, or be among the dumps")
+  }
+
   ids = read_inventory(options) catch e { fail Failure.bad_input("{e}") }
   finder = Finder(ids) catch _ {
     fail Failure.bad_input("the inventory is too large to search")

@@ -81,6 +81,18 @@ test "a run that fails says why, and keeps the old table" with scenarios {
   })
 }
 
+test "the table can't replace an input, or go among the dumps" with scenarios {
+  with_tool(() => {
+    for out in ["ids", "./ids", "configs/r1", "configs/site/../r1", "configs/site/links.csv"] {
+      expect run_command("configs ids -o {out}")
+        == refusal(2, "--out can't be the inventory, or be among the dumps")
+    }
+
+    expect read_file("ids") == "AB-1\n"
+    expect read_file("configs/r1") == "interface e1\n description AB-1\n"
+  })
+}
+
 test "whatever fails, the table is the old one or the new one" with scenarios {
   with_tool(() => {
     write_file("links.csv", "old")

@@ -27,6 +27,14 @@ expect_exit 0 "$PROGRAM" configs ids -o links.csv
 diff expected links.csv
 expect_text out 'never found  AB-12'
 
+# An input is safe under another name too.
+ln -s configs/r1 to-dump
+ln -s ids to-ids
+for name in to-dump to-ids; do
+  expect_exit 2 "$PROGRAM" configs ids -o "$name"
+  expect_text err "can't be the inventory"
+done
+
 expect_exit 2 "$PROGRAM" missing ids --out links.csv
 expect_text err 'no such file or folder'
 
