@@ -2,15 +2,18 @@
 pub module
 
 import ./indented
+import ./junos
 
 // Returns each interface's lines by its name, in the dump's order. An interface that's declared
 // twice is still one interface, so that it can't be linked to itself.
 pub fn interface_blocks(text: Str) -> Map<Text, Text> {
   lines = text.lines()
   var blocks = Map<Text, Text>()
-  indented.each_interface_line(lines, (name, line) => {
-    blocks.get_or_insert(name, "").add("{line}\n")
-  })
-
+  indented.each_interface_line(lines, (name, line) => add_line(edit blocks, name, line))
+  junos.each_interface_line(lines, (name, line) => add_line(edit blocks, name, line))
   blocks
+}
+
+fn add_line(edit blocks: Map<Text, Text>, name: Str, line: Str) {
+  blocks.get_or_insert(name, "").add("{line}\n")
 }

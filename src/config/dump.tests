@@ -52,3 +52,64 @@ expect names_in("interface ethernet 1/1\ninterface Se0/0.1 point-to-point")
 expect names_in("router ospf 1\n area 0\n  interface Gi0/1\n   cost 5").is_empty()
 expect names_in("interface\ninterface-profile a\ninterfaces b").is_empty()
 expect names_in("").is_empty()
+
+test "Junos's braces give a block for each port, and for each unit but 0" {
+  text = [
+    `interfaces {`,
+    `  apply-groups all;`,
+    `  interface-range edge {`,
+    `    member ge-0/0/9;`,
+    `  }`,
+    `  inactive: ge-0/0/0 {`,
+    `    description "AB-1 } {";`,
+    `    unit 0 {`,
+    `      description AB-1;`,
+    `    }`,
+    `    unit 10 {`,
+    `      description AB-2;`,
+    `    }`,
+    `    mtu 9000;`,
+    `  }`,
+    `  irb {`,
+    `    unit 5;`,
+    `  }`,
+    `}`,
+    `class-of-service {`,
+    `  interfaces {`,
+    `    ge-0/0/7 {`,
+    `    }`,
+    `  }`,
+    `}`,
+  ]
+  expect blocks_of(text.join("\n")) == [
+    ("ge-0/0/0", "{(text[5..10] + text[13..15]).join("\n")}\n"),
+    ("ge-0/0/0.10", "{text[10..13].join("\n")}\n"),
+    ("irb", "{text[15]}\n{text[17]}\n"),
+    ("irb.5", "{text[16]}\n"),
+  ]
+}
+
+test "Junos's set commands are gathered by interface" {
+  text = [
+    `set interfaces ge-0/0/0 description "unit 3 AB-1"`,
+    `set interfaces ge-0/0/0 unit 10 description AB-2`,
+    `set interfaces ge-0/0/0 unit 0 description AB-1`,
+    `set interfaces interface-range edge description AB-3`,
+    `set protocols ospf area 0 interface ge-0/0/1`,
+  ]
+  expect blocks_of(text.join("\n"))
+    == [("ge-0/0/0", "{text[0]}\n{text[2]}\n"), ("ge-0/0/0.10", "{text[1]}\n")]
+}
+
+const every_layout = "interface e0\n a é\ninterface e1\nb\nexit\nset interfaces e2 unit 1 c\n"
+  + "interfaces \{\n e3 \{\n  unit 1 \{\n   d;\n  }\n }\n}\n"
+
+test "a damaged dump gives only lines that it has" {
+  var bytes = copy every_layout.bytes
+  at = each(0..every_layout.size)
+  if each(true, false) { bytes.truncate(at) } else { bytes[at] = each(' ', '\n', '{', '}', ';') }
+  text = bytes.utf8_lossy()
+  for _, block in interface_blocks(text) {
+    expect block.lines().all(line => text.lines().has(line))
+  }
+}
