@@ -3,6 +3,7 @@ import io
 import config/dump
 import matching/circuits { Interface, Mentions }
 import matching/search { Finder }
+import ./encoding
 
 // Each file is a device, named by its path below the folder. A dump that can't be read fails the
 // whole search, since without it a flagged ID could pass for a link.
@@ -10,7 +11,7 @@ pub fn search_folder(folder: Path, finder: Finder) -> Mentions {
   var mentions: Mentions = Map()
   for entry in io.walk(folder, below => not is_hidden(below)) {
     if is_hidden(entry.name) or entry.stat.kind is not :file { continue }
-    for name, block in dump.interface_blocks(io.read_text(entry.path)) {
+    for name, block in dump.interface_blocks(encoding.decode(io.read(entry.path))) {
       mentions[Interface { device: entry.name, name }] = finder.ids_in(block)
     }
   }

@@ -9,6 +9,7 @@ import matching/search { Finder }
 import report/link_table
 import report/problems
 import ./configs
+import ./encoding
 import ./inventory
 
 // Maps the links between interfaces, by finding circuit IDs in configuration dumps.
@@ -26,7 +27,7 @@ Options is cli.Cli {
 type Failure = bad_input(Text) | write_failed(Text)
 
 fn read_inventory(options: Options) -> Set<Text> {
-  inventory.from_list(io.read_text(options.inventory.path()))
+  inventory.from_list(encoding.decode(io.read(options.inventory.path())))
 }
 
 // Saving over an input would destroy it, and a table among the dumps would be read as one next

@@ -69,6 +69,15 @@ test "hidden files and folders aren't dumps" with scenarios {
   })
 }
 
+test "files that aren't UTF-8 are searched too" with scenarios {
+  with_tool(() => {
+    write_file("ids", [0xff, 0xfe, 'A', 0, 'B', 0, '-', 0, '1', 0])
+    write_file("configs/r1", concat(["interface e1\n description Z", [u8(0xfc)], "rich AB-1\n"]))
+    expect run_command(command).stderr == ""
+    expect read_file("links.csv") == usual_links
+  })
+}
+
 test "a run that fails says why, and keeps the old table" with scenarios {
   with_tool(() => {
     write_file("links.csv", "old")

@@ -1,0 +1,7 @@
+expect decode("\u{feff}a é\r\nb\rc\n") == "a é\nb\nc\n"
+expect decode(concat([[u8(0xe9)], "\né"])) == "é\né"
+expect decode([0xff, 0xfe, 'a', 0, 0xe9, 0, '\r', 0, '\n', 0]) == "aé\n"
+expect decode([0xfe, 0xff, 0, 'a', 0x7d, 0xda, 0]) == "a線\u{fffd}"
+expect decode([]) == ""
+
+test "any bytes can be read" (bytes: List<u8>) { expect not decode(bytes).has('\r') }
