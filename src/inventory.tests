@@ -3,3 +3,17 @@ test "a list has an ID on each line, in order, without blanks or repeats" {
 }
 
 expect from_list("").is_empty()
+
+test "a table's IDs come from the named column, whatever its separator" {
+  text = "Site| Circuit ID ||\n\"a|b\"| A-1 ||\nc|||\n\nd|B 2||\ne|A-1||\n"
+  expect from_table(text.replace("|", each(",", ";", "\t", "|")), "circuit id").keys()
+    == ["A-1", "B 2"]
+}
+
+expect from_table("id\nA\nB", "id").keys() == ["A", "B"]
+expect from_table("", "id") fails Problem.no_such_column("id")
+expect from_table("a,b\n1,2", "id") fails Problem.no_such_column("id")
+expect from_table("id,ID\n1,2", "id") fails Problem.repeated_column("id")
+expect from_table("site,id\na,1\nb,c,2", "id") fails Problem.wrong_cell_count(3)
+expect from_table("site,id\na,1\nb", "id") fails Problem.wrong_cell_count(3)
+expect from_table("site,id\na,\"1\n2\"", "id") fails Problem.line_break_in_id(2)

@@ -17,6 +17,7 @@ data Options {
   configs: cli.File,    // the folder of dumps, with a file for each device
   inventory: cli.File,  // the circuit IDs, one on each line
   out: cli.File,        // where to save the link table, as CSV
+  column: Text?,        // read INVENTORY as CSV, with the IDs in this column
 }
 
 Options is cli.Cli {
@@ -27,7 +28,12 @@ Options is cli.Cli {
 type Failure = bad_input(Text) | write_failed(Text)
 
 fn read_inventory(options: Options) -> Set<Text> {
-  inventory.from_list(encoding.decode(io.read(options.inventory.path())))
+  bytes = io.read(options.inventory.path()) catch e { fail Failure.bad_input("{e}") }
+  text = encoding.decode(bytes)
+  column = options.column else return inventory.from_list(text)
+  inventory.from_table(text, column) catch e {
+    fail Failure.bad_input("{options.inventory.text()}: {e}")
+  }
 }
 
 // Saving over an input would destroy it, and a table among the dumps would be read as one next
@@ -43,7 +49,7 @@ fn run(options: Options) {
     fail Failure.bad_input("--out can't be the inventory, or be among the dumps")
   }
 
-  ids = read_inventory(options) catch e { fail Failure.bad_input("{e}") }
+  ids = read_inventory(options)
   finder = Finder(ids) catch _ {
     fail Failure.bad_input("the inventory is too large to search")
   }

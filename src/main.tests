@@ -78,6 +78,19 @@ test "files that aren't UTF-8 are searched too" with scenarios {
   })
 }
 
+test "the inventory can be a column of a table" with scenarios {
+  with_tool(() => {
+    write_file("ids", "Site,Circuit ID\nOslo,AB-1\n")
+    expect run_command("{command} --column 'circuit id'").stderr == ""
+    expect read_file("links.csv") == usual_links
+    expect run_command("{command} --column id")
+      == refusal(2, "ids: the first row has no column named id")
+    write_file("ids", "id\n\"AB-1\n")
+    expect run_command("{command} --column id")
+      == refusal(2, "ids: a quote isn't closed, on line 2")
+  })
+}
+
 test "a run that fails says why, and keeps the old table" with scenarios {
   with_tool(() => {
     write_file("links.csv", "old")
