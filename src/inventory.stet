@@ -26,6 +26,11 @@ pub fn from_list(text: Str) -> Set<Text> {
   ids
 }
 
+pub fn looks_like_table(text: Str) -> Bool {
+  (first_line, _) = text.trim().cut('\n')
+  first_line.trim().bytes.any(byte => byte is ',' | ';' | '\t' | '|')
+}
+
 // Reads the IDs in one column of a CSV table, whose first row names the columns.
 pub fn from_table(text: Str, column_name: Str) -> Set<Text> {
   var reader = csv.reader(text, csv.guess_separator(text))

@@ -30,7 +30,14 @@ type Failure = bad_input(Text) | write_failed(Text)
 fn read_inventory(options: Options) -> Set<Text> {
   bytes = io.read(options.inventory.path()) catch e { fail Failure.bad_input("{e}") }
   text = encoding.decode(bytes)
-  column = options.column else return inventory.from_list(text)
+  column = options.column else {
+    if inventory.looks_like_table(text) {
+      warn("each line of {options.inventory.text()} is read as one ID; for a table, use --column")
+    }
+
+    return inventory.from_list(text)
+  }
+
   inventory.from_table(text, column) catch e {
     fail Failure.bad_input("{options.inventory.text()}: {e}")
   }
@@ -54,18 +61,27 @@ fn run(options: Options) {
     fail Failure.bad_input("the inventory is too large to search")
   }
 
-  mentions = configs.search_folder(options.configs.path(), finder) catch e {
+  findings = configs.search_folder(
+    options.configs.path(),
+    options.inventory.path(),
+    finder,
+  ) catch e {
     fail Failure.bad_input("{e}")
   }
 
-  traced = circuits.trace_circuits(ids, mentions)
+  for warning in findings.warnings { warn(warning) }
+  traced = circuits.trace_circuits(ids, findings.mentions)
   io.save_or_print(options.out.path(), add => add(link_table.render(traced))) catch e {
     fail Failure.write_failed("can't save the link table: {e}")
   }
 
-  io.with_stdout(add => add(problems.render(traced, mentions))) catch e {
+  io.with_stdout(add => add(problems.render(traced, findings.mentions))) catch e {
     fail Failure.write_failed("the report is incomplete: {e}")
   }
+}
+
+fn warn(message: Str) {
+  Log.line("circuit-links: warning: {system.unquoted_line(message)}")
 }
 
 // Prints the message on standard error, with any control characters escaped, and returns the code.

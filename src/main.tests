@@ -91,6 +91,30 @@ test "the inventory can be a column of a table" with scenarios {
   })
 }
 
+test "files that may make the results wrong get a warning" with scenarios {
+  with_tool(() => {
+    write_file("ids", "Oslo,AB-2\nAB-1\n")
+    write_file("configs/notes", "AB-1")
+    for name in ["r3", "r3.bak"] { write_file("configs/{name}", "hostname r3\ninterface e0\n") }
+    result = run_command(command)
+    expect result.exit_code == 0
+    expect result.stderr.lines() == [
+      "circuit-links: warning: each line of ids is read as one ID; for a table, use --column",
+      "circuit-links: warning: notes has no interface blocks",
+      "circuit-links: warning: r3 and r3.bak both have the hostname r3, but count as two devices",
+    ]
+    expect read_file("links.csv") == usual_links
+  })
+}
+
+test "an inventory that's kept among the dumps isn't one" with scenarios {
+  with_tool(() => {
+    write_file("configs/ids", "AB-1\n")
+    expect run_command("configs configs/ids -o links.csv").stderr == ""
+    expect read_file("links.csv") == usual_links
+  })
+}
+
 test "a run that fails says why, and keeps the old table" with scenarios {
   with_tool(() => {
     write_file("links.csv", "old")

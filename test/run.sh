@@ -27,6 +27,14 @@ expect_exit 0 "$PROGRAM" configs ids -o links.csv
 diff expected links.csv
 expect_text out 'never found  AB-12'
 
+# A second name for a dump doesn't make a second device, and a pipe doesn't hang the run.
+ln -s r1 configs/latest
+mkfifo configs/pipe
+expect_exit 0 "$PROGRAM" configs ids -o links.csv
+diff expected links.csv
+expect_text err 'latest was skipped'
+expect_text err 'pipe was skipped'
+
 # An input is safe under another name too.
 ln -s configs/r1 to-dump
 ln -s ids to-ids

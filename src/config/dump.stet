@@ -14,6 +14,17 @@ pub fn interface_blocks(text: Str) -> Map<Text, Text> {
   blocks
 }
 
+// Returns the first name that the device gives itself.
+pub fn hostname(text: Str) -> Text? {
+  for line in text.lines() {
+    for keyword in ["hostname ", "sysname ", "host-name ", "set system host-name "] {
+      if line.trim().strip_prefix(keyword) is some(name) { return name.trim_suffix(";") }
+    }
+  }
+
+  none
+}
+
 fn add_line(edit blocks: Map<Text, Text>, name: Str, line: Str) {
   blocks.get_or_insert(name, "").add("{line}\n")
 }

@@ -113,3 +113,10 @@ test "a damaged dump gives only lines that it has" {
     expect block.lines().all(line => text.lines().has(line))
   }
 }
+
+test "the hostname is found in each layout" {
+  line = each("hostname r1", " sysname r1", "    host-name r1;", "set system host-name r1")
+  expect hostname("!\n{line}\nhostname r2") == "r1"
+}
+
+expect hostname("interface e0\n description hostname r1") is none
