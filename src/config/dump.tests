@@ -46,6 +46,13 @@ test "an interface that's declared twice has one block" {
     == [("e0", "interface e0\n a\ninterface  e0 \n b\n")]
 }
 
+test "a pager's prompt doesn't hide an interface" {
+  erase = "\u{8}".repeat(9)
+  prompt = " --More-- {erase}         {erase}"
+  expect blocks_of("interface e0\n{prompt} a\n{prompt}interface e1\n b")
+    == [("e0", "interface e0\n a\n"), ("e1", "interface e1\n b\n")]
+}
+
 expect names_in("interface ethernet 1/1\ninterface Se0/0.1 point-to-point")
   == ["ethernet 1/1", "Se0/0.1"]
 
