@@ -21,7 +21,7 @@ data Options {
 }
 
 Options is cli.Cli {
-  configs as "CONFIGS", inventory as "INVENTORY", out as "-o --out FILE"
+  configs as "CONFIGS", inventory as "INVENTORY", out as "-o --out FILE", column as "--column NAME"
 }
 
 // The ways that a run can fail. Each one holds the message for the user.
