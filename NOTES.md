@@ -4,6 +4,7 @@
 - **Should a dot, a space or an underscore end an ID that goes on?** SPEC.md says that only letters, digits, dashes and slashes join on to an ID, and also that an ID never matches inside a longer ID of which it is a prefix. With `AB-1` and `AB-1.2` both in the inventory, the first rule alone would find both in the text `AB-1.2`. We keep both rules: where two inventory IDs are found starting at the same place, only the longer counts. If `AB-1.2` isn't in the inventory, that text does mention `AB-1`.
 - **Should an ID match at the end or in the middle of a longer one?** SPEC.md only rules out prefixes. So with `77` and `AB.77` both in the inventory, the text `AB.77` mentions both, and its interface is reported as having several IDs.
 - **Does case matter?** SPEC.md doesn't say. We match exactly, so `ab-1` isn't `AB-1`.
+- **Is a subinterface an interface of its own?** We say that it is, and that a link's ends can be on one device. So a port and its subinterface that both carry an ID count as two interfaces, and are linked if no other has it.
 
 ## Rules that must always hold
 1. An ID is found only where the characters on either side of it aren't letters, digits, dashes or slashes.
@@ -13,3 +14,17 @@
 5. An ID seen on more than two interfaces is flagged, and appears in no link.
 6. Every ID in the inventory is reported exactly once: as linked, as single, as flagged or as never found.
 7. A run never changes the dumps or the inventory.
+
+## Other rules
+- Letters, digits and dashes are those of any script, such as `é` and `–`. The only slash is `/`.
+- Spaces around an inventory ID are dropped, blank entries are skipped, and an ID that's listed twice is one circuit.
+- A CSV inventory may be separated by commas, semicolons, tabs or bars, and `--column` ignores case. A row with more or fewer cells than the first is refused, and so is an ID with a line break in it. Without `--column`, a first line that has one of those separators gets a warning.
+- Files are UTF-8, or UTF-16 with a byte-order mark. A line that isn't valid UTF-8 is read as Latin-1. A pager's `--More--` prompt, with the backspaces that erase it, is ignored.
+- A device is named by its file's path below the folder. Two files with the same hostname are two devices, and get a warning.
+- Hidden files and folders are skipped, and so is the inventory if it's in the folder. Symbolic links and special files are skipped with a warning. A dump that can't be read fails the run, and the old table stays.
+- A Cisco-style block is an unindented `interface` line and the indented lines below it, or, if none are indented, the lines up to `exit`. All that follows `interface` is one name, even a range, apart from `point-to-point`, `multipoint`, `l2transport` and `preconfigure`.
+- In Junos, only ports in the top-level `interfaces` count, even inactive ones, and not ranges, groups or logical systems. Unit 0 is part of its port, and any other unit is a subinterface, such as `ge-0/0/0.10`.
+- An interface that's declared twice in a dump is one interface, and an ID that it mentions twice counts once.
+- An interface with several IDs still takes part in each one's link.
+- IDs are listed in the inventory's order, and interfaces by file name and then in the dump's order.
+- In the table, a cell that a spreadsheet would run as a formula gets a `'` in front. In the report, control characters are replaced.
