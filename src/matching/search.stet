@@ -21,14 +21,15 @@ pub fn Finder.new(inventory: Set<Text>) -> Finder fails TooManyIds {
   Finder { ids, searcher }
 }
 
-// Returns the IDs that the text mentions.
+// Returns the IDs that the text mentions, in the inventory's order.
 pub fn Finder.ids_in(self, text: Str) -> Set<Text> {
   var occurrences = List<Match>()
   @searcher.each_end(text, (end, index) => {
     occurrences.push(Match { start: end - @ids[index].size, end, index })
   })
 
-  Set.of(mentions(text, occurrences).map(mention => @ids[mention.index]))
+  in_order = mentions(text, occurrences).sorted_by(mention => mention.index)
+  Set.of(in_order.map(mention => @ids[mention.index]))
 }
 
 // Picks the occurrences that count: of those that stand alone, the longest at each place.

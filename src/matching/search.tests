@@ -34,6 +34,10 @@ expect found(["77", "AB.77"], "AB.77") == ["77", "AB.77"]
 expect found(["AB"], "AB AB") == ["AB"]
 expect found([], "AB").is_empty()
 
+test "a text's IDs are in the inventory's order" {
+  expect Finder(Set.of(["C", "A", "B"])).ids_in("A B C A").keys() == ["C", "A", "B"]
+}
+
 // With so few characters, generated IDs often occur, overlap and begin with one another.
 table Symbol | text: Str | is_boundary: Bool {
   letter     | "a"       | false
