@@ -2,6 +2,7 @@
 //
 // Saves the link table, and prints the problems and their counts.
 import cli
+import file_details
 import io
 import system
 import matching/circuits
@@ -46,7 +47,8 @@ fn read_inventory(options: Options) -> Set<Text> {
 // Saving over an input would destroy it, and a table among the dumps would be read as one next
 // time.
 fn is_output_an_input(options: Options) -> Bool {
-  out = options.out.path()
+  // A save follows a symbolic link, even to a file that doesn't exist yet.
+  out = file_details.resolve_link(options.out.path())
   io.is_same_file(out, options.inventory.path()) or io.is_within(out, options.configs.path())
 }
 

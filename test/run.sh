@@ -38,10 +38,25 @@ expect_text err 'pipe was skipped'
 # An input is safe under another name too.
 ln -s configs/r1 to-dump
 ln -s ids to-ids
-for name in to-dump to-ids; do
+ln -s configs/new to-new
+ln -s to-new to-link
+ln ids hard-ids
+for name in to-dump to-ids to-new to-link hard-ids; do
   expect_exit 2 "$PROGRAM" configs ids -o "$name"
   expect_text err "can't be the inventory"
 done
+
+test ! -e configs/new
+
+# A link to somewhere else is followed, and a dump's second name doesn't let the dump be changed.
+ln -s elsewhere.csv to-elsewhere
+expect_exit 0 "$PROGRAM" configs ids -o to-elsewhere
+diff expected elsewhere.csv
+ln configs/r1 hard-dump
+expect_exit 0 "$PROGRAM" configs ids -o hard-dump
+expect_text configs/r1 'interface e1'
+"$PROGRAM" configs ids -o /dev/stdout 2> err | cat > out
+expect_text out 'AB-1,r1,e1,r2,e2'
 
 expect_exit 2 "$PROGRAM" missing ids --out links.csv
 expect_text err 'no such file or folder'
