@@ -1,6 +1,7 @@
 // These tests run the real main on a simulated machine.
 import server/scenarios { CommandResult, read_file, run_command, start_command, write_file }
 import server/scenarios { check_all_or_nothing, check_concurrent }
+import ./network { Id, Layout, Network, spelled }
 
 const command = "configs ids -o links.csv"
 const header = "circuit_id,device_a,interface_a,device_b,interface_b\n"
@@ -55,6 +56,59 @@ test "a run saves the links and prints each kind of problem" with scenarios {
     }
 
     expect read_file("links.csv") == usual_links
+  })
+}
+
+data Port { device: Text, name: Text, ids: List<Id> }
+
+// Works out the table, the problem lines and the counts from SPEC.md, one ID at a time.
+fn modeled(ids: [Id], ports: [Port]) -> (Text, List<Text>, List<Int>) {
+  var links = List<Text>(), flagged = List<Text>(), single = List<Text>(), missing = List<Text>()
+  for id in ids {
+    ends = ports.filter(port => port.ids.has(id))
+    listed = "{spelled(id)}: {ends.map(end => "{end.device} {end.name}").join(", ")}"
+    match ends {
+      [] => missing.push("never found  {spelled(id)}")
+      [_] => single.push("single       {listed}")
+      [a, b] => links.push("{spelled(id)},{a.device},{a.name},{b.device},{b.name}\n")
+      else => flagged.push("flagged      {listed}")
+    }
+  }
+
+  var several = List<Text>()
+  for port in ports {
+    own = ids.filter(id => port.ids.has(id)).map(spelled)
+    if own.size > 1 {
+      several.push("several IDs  {port.device} {port.name}: {own.join(", ")}")
+    }
+  }
+
+  counts = [ports.size, ids.size, links.size, flagged.size, single.size, missing.size, several.size]
+  (header + links.join(""), flagged + single + missing + several, counts)
+}
+
+test "a drawn network gets a plain model's table and report" (
+  devices: Network,
+  first_layout: Layout,
+  listed: List<Id>,
+) with scenarios {
+  scenarios.run(main, autostart: false, () => {
+    write_file("ids", listed.map(spelled).join("\n"))
+    write_file("configs/empty", "")
+    var ports = List<Port>()
+    for at, device in devices {
+      layout = Layout.all[(Int(first_layout) + at) % Layout.all.size]
+      write_file("configs/r{at}", device.dump(layout))
+      for (name, ids) in device.planted() { ports.push(Port { device: "r{at}", name, ids }) }
+    }
+
+    (links, problem_lines, counts) = modeled(Set.of(listed).keys(), ports)
+    result = run_command(command)
+    lines = result.stdout.lines().filter(line => line != "")
+    expect result.exit_code == 0
+    expect read_file("links.csv") == links
+    expect lines[..lines.size - counts.size].join("\n") == problem_lines.join("\n")
+    expect lines.last_items(counts.size).filter_map(line => line.words().last()?.to_int()) == counts
   })
 }
 

@@ -1,0 +1,168 @@
+// Drawn networks, which know what each interface mentions and can be written out in each layout.
+// Nothing here shares code with the parsers.
+
+// There are few IDs, so that interfaces share them. AB-1 is a prefix of AB-10 and AB-11.
+pub type Id = Int where 0 <= it <= 11
+
+pub fn spelled(id: Id) -> Text { "AB-{id}" }
+
+pub type Layout = indented | flat | braces | set_commands
+
+// A line of an interface's block.
+type Setting = description(Id) | near_miss(Id) | nested(Id) | plain | blank
+
+// What a dump has outside its interfaces. An ID in one of these is on no interface.
+type Aside = separator | comment(Id) | global(Id) | section(Id)
+
+type Settings = List<Setting> where it.size <= 4
+type Asides = List<Aside> where it.size <= 3
+
+// A unit is a subinterface of the last port before it.
+data Interface { above: Asides, is_unit: Bool, settings: Settings }
+type Interfaces = List<Interface> where it.size <= 5
+
+pub data Device { interfaces: Interfaces, below: Asides, has_crlf: Bool }
+pub type Network = List<Device> where it.size <= 4
+
+// Returns each interface's name, with the IDs that were put on it.
+pub fn Device.planted(self) -> List<(Text, List<Id>)> {
+  range_of(@interfaces.size).map(at => (@name(at), @interfaces[at].ids()))
+}
+
+fn range_of(size: Int) -> List<Int> { List.filled_by(size, at => at) }
+
+fn Interface.ids(self) -> List<Id> {
+  @settings.filter_map(setting => match setting {
+    :description(id) | :nested(id) => some(id)
+    :near_miss(_) | :plain | :blank => none
+  })
+}
+
+fn Device.is_unit(self, at: Int) -> Bool { at > 0 and @interfaces[at].is_unit }
+
+fn Device.port(self, at: Int) -> Text {
+  if @is_unit(at) { @port(at - 1) } else { "ge-0/0/{at}" }
+}
+
+fn Device.name(self, at: Int) -> Text {
+  if @is_unit(at) { "{@port(at)}.{at}" } else { @port(at) }
+}
+
+pub fn Device.dump(self, layout: Layout) -> Text {
+  lines = match layout {
+    :indented | :flat => @cisco_lines(is_flat: layout == :flat)
+    :braces => @brace_lines()
+    :set_commands => @set_lines()
+  }
+
+  lines.join("\n").replace("\n", if @has_crlf { "\r\n" } else { "\n" })
+}
+
+fn Device.cisco_lines(self, is_flat: Bool) -> List<Text> {
+  indent = if is_flat { "" } else { " " }
+  var lines = List<Text>()
+  for at, interface in @interfaces {
+    lines += interface.above.map(cisco_aside)
+    lines.push("interface {@name(at)}")
+    lines += interface.settings.map(setting => cisco_setting(setting, indent))
+    if is_flat { lines.push("exit") }
+  }
+
+  lines + @below.map(cisco_aside)
+}
+
+fn cisco_setting(setting: Setting, indent: Str) -> Text {
+  match setting {
+    :description(id) => "{indent}description interface to [{spelled(id)}] # \{"
+    :near_miss(id) => "{indent}description {spelled(id)}/2 x{spelled(id)}"
+    :nested(id) => "{indent}service instance 1\n{indent}{indent}description {spelled(id)}"
+    :plain => "{indent}mtu 9000"
+    :blank => ""
+  }
+}
+
+fn cisco_aside(aside: Aside) -> Text {
+  match aside {
+    :separator => "!"
+    :comment(id) => "! was {spelled(id)}"
+    :global(id) => "snmp-server location {spelled(id)}"
+    :section(id) => "router ospf 1\n interface ge-0/0/0\n  description {spelled(id)}"
+  }
+}
+
+// Only comments can stand between ports, so other asides go above the whole section.
+fn Device.brace_lines(self) -> List<Text> {
+  var above = List<Text>(), ports = List<Text>()
+  for at, interface in @interfaces {
+    is_unit = @is_unit(at)
+    for aside in interface.above {
+      if aside is :comment(id) and not is_unit {
+        ports.push("    # was {spelled(id)}")
+      } else {
+        above.push(brace_aside(aside))
+      }
+    }
+
+    settings = interface.settings.map(setting => brace_setting(setting, is_unit))
+    if is_unit {
+      ports += ["        unit {at} \{"] + settings.map(line => "            {line}") + ["        }"]
+    } else {
+      ports += ["    {@port(at)} \{"] + settings.map(line => "        {line}")
+    }
+
+    if at + 1 == @interfaces.size or not @is_unit(at + 1) { ports.push("    }") }
+  }
+
+  above + ["interfaces \{"] + ports + ["}"] + @below.map(brace_aside)
+}
+
+fn brace_setting(setting: Setting, is_unit: Bool) -> Text {
+  match setting {
+    :description(id) => "description \"} unit 7 [{spelled(id)}] # \{\";"
+    :near_miss(id) => "description \"{spelled(id)}/2 x{spelled(id)}\";"
+    :nested(id) => "{inner_section(is_unit)} \{\n          description {spelled(id)};\n        }"
+    :plain => "mtu 9000;"
+    :blank => ""
+  }
+}
+
+fn inner_section(is_unit: Bool) -> Text {
+  if is_unit { "family inet" } else { "unit 0" }
+}
+
+fn brace_aside(aside: Aside) -> Text {
+  match aside {
+    :separator => ""
+    :comment(id) => "## was {spelled(id)}"
+    :global(id) => "version {spelled(id)};"
+    :section(id) =>
+      "groups \{\n interfaces \{\n  ge-0/0/0 \{\n   description {spelled(id)};\n  }\n }\n}"
+  }
+}
+
+fn Device.set_lines(self) -> List<Text> {
+  var lines = List<Text>()
+  for at, interface in @interfaces {
+    path = "set interfaces {@port(at)}" + if @is_unit(at) { " unit {at}" } else { "" }
+    lines += interface.above.map(set_aside)
+    lines.push("{path} enable")
+    lines += interface.settings.map(setting => match setting {
+      :description(id) => "{path} description \"unit 7 [{spelled(id)}] #\""
+      :near_miss(id) => "{path} description \"{spelled(id)}/2 x{spelled(id)}\""
+      :nested(id) => "{path} {inner_section(@is_unit(at))} description {spelled(id)}"
+      :plain => "{path} mtu 9000"
+      :blank => ""
+    })
+  }
+
+  lines + @below.map(set_aside)
+}
+
+fn set_aside(aside: Aside) -> Text {
+  match aside {
+    :separator => ""
+    :comment(id) => "# set interfaces ge-0/0/0 description {spelled(id)}"
+    :global(id) => "set snmp location {spelled(id)}"
+    :section(id) => "set groups all interfaces ge-0/0/0 description {spelled(id)}"
+  }
+}
