@@ -1,3 +1,4 @@
+import file_details
 import system { FakeDisk }
 import ./network { Device, Layout, spelled }
 
@@ -13,5 +14,14 @@ test "each interface gets the IDs that were put on it, and no others" (device: D
       == device.planted().map(((name, ids)) => (name, Set.of(ids.map(spelled))))
     expect findings.warnings
       == if device.interfaces.is_empty() { ["r1 has no interface blocks"] } else { [] }
+  }
+}
+
+test "a dump that can't be read fails the search" {
+  Fs.files["configs/r1"] = copy "interface e0\n description AB-1\n".bytes
+  file_details.chmod("configs/r1", 0)
+  expect search_folder("configs", "ids", Finder(Set.of(every_id))) fails io.Error {
+    reason: :denied,
+    ..,
   }
 }

@@ -1,6 +1,6 @@
 // These tests run the real main on a simulated machine.
 import server/scenarios { CommandResult, read_file, run_command, start_command, write_file }
-import server/scenarios { check_all_or_nothing, check_concurrent }
+import server/scenarios { check_all_or_nothing, check_concurrent, main_host }
 import ./network { Id, Layout, Network, spelled }
 
 const command = "configs ids -o links.csv"
@@ -177,6 +177,17 @@ test "a run that fails says why, and keeps the old table" with scenarios {
     expect run_command("configs ids").exit_code == 2
     expect run_command("configs ids -o x/links.csv")
       == refusal(3, "can't save the link table: \"x/links.csv\": no such file or folder")
+    expect read_file("links.csv") == "old"
+  })
+}
+
+test "a subfolder that can't be looked at fails the run" with scenarios {
+  with_tool(() => {
+    // Without this third interface, AB-1 would pass for a link.
+    write_file("configs/locked/r3", "interface e3\n description AB-1\n")
+    write_file("links.csv", "old")
+    main_host().edit_disk(disk => disk.denied.push("configs/locked"))
+    expect run_command(command) == refusal(2, "\"configs\": access is denied")
     expect read_file("links.csv") == "old"
   })
 }

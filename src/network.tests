@@ -12,7 +12,8 @@ pub type Layout = indented | flat | braces | set_commands
 type Setting = description(Id) | near_miss(Id) | nested(Id) | plain | blank
 
 // What a dump has outside its interfaces. An ID in one of these is on no interface.
-type Aside = separator | comment(Id) | global(Id) | section(Id)
+type Aside = separator | comment(Id) | global(Id) | section(Id) | banner(Delimiter, Id)
+type Delimiter = caret_c | control_c | hash | bang | quote | huawei | eof | asa
 
 type Settings = List<Setting> where it.size <= 4
 type Asides = List<Aside> where it.size <= 3
@@ -87,6 +88,35 @@ fn cisco_aside(aside: Aside) -> Text {
     :comment(id) => "! was {spelled(id)}"
     :global(id) => "snmp-server location {spelled(id)}"
     :section(id) => "router ospf 1\n interface ge-0/0/0\n  description {spelled(id)}"
+    :banner(delimiter, id) => cisco_banner(delimiter, lookalikes(id))
+  }
+}
+
+// Free text that could pass for settings in each layout.
+fn lookalikes(id: Id) -> Text {
+  [
+    "description {spelled(id)}",
+    "exit",
+    "interface ge-0/0/0",
+    " description {spelled(id)}",
+    "set interfaces ge-0/0/0 description {spelled(id)}",
+    "}",
+    "interfaces \{",
+    "  ge-0/0/9 \{",
+  ].join("\n")
+}
+
+fn cisco_banner(delimiter: Delimiter, text: Str) -> Text {
+  match delimiter {
+    :caret_c => "banner motd ^CC\n^_^\n{text}\n^C"
+    :control_c => "banner login \u{3}Keep out\n{text}\u{3}"
+    :hash => "banner exec #\n{text}\n#"
+    :bang => "banner motd !\n{text}\n!"
+    :quote => "banner motd \"Keep out\n{text}\""
+    :huawei => "#\n header shell information %\n{text}\n%"
+    :eof => "banner login\n{text}\nEOF"
+    // A setting follows, since a second `banner motd` would be the same text as one more line.
+    :asa => text.lines().map(line => "banner motd {line}\n").join("") + "ftp mode passive"
   }
 }
 
@@ -135,6 +165,7 @@ fn brace_aside(aside: Aside) -> Text {
     :separator => ""
     :comment(id) => "## was {spelled(id)}"
     :global(id) => "version {spelled(id)};"
+    :banner(_, id) => "system \{\n login \{\n  message \"{lookalikes(id)}\";\n }\n}"
     :section(id) =>
       "groups \{\n interfaces \{\n  ge-0/0/0 \{\n   description {spelled(id)};\n  }\n }\n}"
   }
@@ -163,6 +194,7 @@ fn set_aside(aside: Aside) -> Text {
     :separator => ""
     :comment(id) => "# set interfaces ge-0/0/0 description {spelled(id)}"
     :global(id) => "set snmp location {spelled(id)}"
+    :banner(_, id) => "set system login message \"{lookalikes(id)}\""
     :section(id) => "set groups all interfaces ge-0/0/0 description {spelled(id)}"
   }
 }

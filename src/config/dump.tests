@@ -46,6 +46,31 @@ test "an interface that's declared twice has one block" {
     == [("e0", "interface e0\n a\ninterface  e0 \n b\n")]
 }
 
+test "a line in a banner declares no interface" {
+  banner = "banner motd ^C\ninterface changes need a ticket\n  quote AB-1\n^C"
+  expect blocks_of("{banner}\ninterface e0\n a\n{banner}") == [("e0", "interface e0\n a\n")]
+}
+
+test "a banner that's closed on its own line, or never, hides nothing" {
+  banner = each(
+    "banner motd #Keep out#",
+    "banner motd Keep out",
+    "banner motd # Keep out",
+    "banner motd *",
+    "banner motd ^C",
+    "banner motd",
+    "banner motd !\nbanner motd ! Keep out",
+    "banner motd ! Keep out\nbanner motd !",
+    "banner motd ! Keep out",
+  )
+  expect names_in("{banner}\ninterface e0\n description #1 *K\n!\ninterface e1\n!") == ["e0", "e1"]
+}
+
+test "a section of Junos that's named like a banner isn't one" {
+  heading = each("banner", "header", "message")
+  expect names_in("a \{\n {heading} \{\n }\n}\ninterfaces \{\n e0 \{\n }\n}") == ["e0"]
+}
+
 test "a pager's prompt doesn't hide an interface" {
   erase = "\u{8}".repeat(9)
   prompt = " --More-- {erase}         {erase}"
@@ -121,9 +146,53 @@ test "a damaged dump gives only lines that it has" {
   }
 }
 
+test "damage to one part of a dump loses nothing from the others" {
+  parts: List<Text> = [
+    "interface e0\n a é",
+    "interfaces \{\n e3 \{\n  unit 1 \{\n   d;\n  }\n }\n}",
+    "interface e1\nb\nexit",
+    "set interfaces e2 unit 1 c",
+    "interface e4\n e",
+  ]
+  index = each(0..parts.size)
+  var bytes = copy parts[index].bytes, damaged = copy parts
+  at = each(0..bytes.size)
+  if each(true, false) { bytes.truncate(at) } else { bytes[at] = each(' ', '\n', '{', '}', '"') }
+  damaged[index] = bytes.utf8_lossy()
+
+  blocks = interface_blocks(damaged.join("\n!\n"))
+  for other, part in parts {
+    if other == index { continue }
+    expect not blocks_of(part).is_empty()
+    for (name, block) in blocks_of(part) { expect blocks.get(name) == block }
+  }
+}
+
+test "a dump that's cut short keeps each line above the cut in its block" {
+  lines = [
+    "interfaces \{",
+    " e0 \{",
+    "  a;",
+    " }",
+    "}",
+    "interface e1",
+    " b",
+    "set interfaces e2 c",
+  ]
+  owners = ["", "e0", "e0", "e0", "", "e1", "e1", "e2"]
+  kept = each(0..=lines.size)
+  var expected = Map<Text, Text>()
+  for at, owner in owners[..kept] {
+    if owner != "" { expected.get_or_insert(owner, "").add("{lines[at]}\n") }
+  }
+
+  expect interface_blocks(lines[..kept].join("\n")) == expected
+}
+
 test "the hostname is found in each layout" {
   line = each("hostname r1", " sysname r1", "    host-name r1;", "set system host-name r1")
   expect hostname("!\n{line}\nhostname r2") == "r1"
 }
 
 expect hostname("interface e0\n description hostname r1") is none
+expect hostname("banner motd ^C\nhostname changes need a ticket\n^C\nhostname r1") == "r1"

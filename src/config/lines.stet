@@ -1,0 +1,87 @@
+// Splits a dump into lines. A banner counts as one line however many it runs over, so that nothing
+// in it is taken for a setting.
+
+internal fn split(text: Str) -> List<Str> {
+  var lines = List<Str>(), rest = text
+  while not rest.is_empty() {
+    rest = rest[pager_prompt_size(rest.cut('\n').0)..]
+    last_line_at = banner_end(rest) else 0
+    end = last_line_at + rest[last_line_at..].find_or_end('\n')
+    lines.push(rest[..end].trim_suffix("\r"))
+    rest = rest[end..].trim_prefix("\n")
+  }
+
+  lines
+}
+
+// A dump that was captured from a terminal has a prompt at each page, and backspaces that erase it.
+// Left in, the space before it would join the next interface's lines to the block above.
+fn pager_prompt_size(line: Str) -> Int {
+  if line.trim_start().starts_with("--More--") and line.find_last('\u{8}') is some(at) {
+    return at + 1
+  }
+
+  0
+}
+
+// If the text begins with a banner, returns a place in its last line. One that's never closed isn't
+// taken for a banner, since it would hide every interface below it.
+fn banner_end(text: Str) -> Int? {
+  (line, _) = text.cut('\n')
+  (heading, opening) = try banner_heading(line)
+
+  // An ASA has no delimiters, and repeats the heading on each line.
+  unheaded_at = line_where(text, each => banner_heading(each)?.0 != heading) else return text.size
+  if unheaded_at > line.size + 1 { return unheaded_at - 1 }
+
+  // Arista has no opening delimiter, and closes a banner with a line of its own.
+  if opening.is_blank() { return line_where(text, each => each.trim_end() == "EOF") }
+
+  delimiter = try delimiter_of(opening)
+  inside = line.size - opening.size + delimiter.size
+  closing = inside + try text[inside..].find_bytes(delimiter)
+
+  // A closing delimiter ends its line. If this doesn't, it's just a character in some setting.
+  if text[closing + delimiter.size..].cut('\n').0.trim() is "" | ";" { closing } else { none }
+}
+
+fn delimiter_of(opening: Str) -> Str? {
+  if opening.starts_with("^C") { return "^C" }
+
+  // A brace opens a section of Junos. Text after a `!` is likely an ASA's, which the next separator
+  // would seem to close.
+  first = opening[0]
+  if first.is_letter() or first.is_digit() or first == '{' { return none }
+  if first == '!' and opening.trim() != "!" { return none }
+  opening.first_chars(1)
+}
+
+// Splits a line such as `banner motd ^C` after the words that say which banner it is.
+fn banner_heading(line: Str) -> (Str, Str)? {
+  statement = line.trim_start()
+  (keyword, some(arguments)) = statement.trim_prefix("set system login ").cut(' ') else return none
+  if keyword is not "banner" | "header" | "message" | "announcement" { return none }
+
+  var rest = arguments
+  while rest.words().first() is some(word) and is_banner_kind(word) {
+    rest = rest.trim_start()[word.size..]
+  }
+
+  (statement[..statement.size - rest.size].trim_end(), rest.trim_start())
+}
+
+fn is_banner_kind(word: Str) -> Bool {
+  word is "motd" | "login" | "exec" | "incoming" | "slip-ppp" | "prompt-timeout" | "config-save"
+    or word is "shell" | "legal" | "information"
+}
+
+// Returns where the first line that passes the test begins.
+fn line_where(text: Str, is_wanted: fn(Str) -> Bool) -> Int? {
+  var at = 0
+  for line in text.split('\n') {
+    if is_wanted(line) { return at }
+    at += line.size + 1
+  }
+
+  none
+}
