@@ -9,7 +9,7 @@ pub fn spelled(id: Id) -> Text { "AB-{id}" }
 pub type Layout = indented | flat | braces | set_commands
 
 // A line of an interface's block.
-type Setting = description(Id) | near_miss(Id) | nested(Id) | plain | blank
+type Setting = description(Id) | near_miss(Id) | nested(Id) | comment(Id) | plain | blank
 
 // What a dump has outside its interfaces. An ID in one of these is on no interface.
 type Aside = separator | comment(Id) | global(Id) | section(Id) | banner(Delimiter, Id)
@@ -34,7 +34,7 @@ fn range_of(size: Int) -> List<Int> { List.filled_by(size, at => at) }
 
 fn Interface.ids(self) -> List<Id> {
   @settings.filter_map(setting => match setting {
-    :description(id) | :nested(id) => some(id)
+    :description(id) | :nested(id) | :comment(id) => some(id)
     :near_miss(_) | :plain | :blank => none
   })
 }
@@ -77,6 +77,7 @@ fn cisco_setting(setting: Setting, indent: Str) -> Text {
     :description(id) => "{indent}description interface to [{spelled(id)}] # \{"
     :near_miss(id) => "{indent}description {spelled(id)}/2 x{spelled(id)}"
     :nested(id) => "{indent}service instance 1\n{indent}{indent}description {spelled(id)}"
+    :comment(id) => "! moved to {spelled(id)}\n{indent}no shutdown"
     :plain => "{indent}mtu 9000"
     :blank => ""
   }
@@ -151,6 +152,7 @@ fn brace_setting(setting: Setting, is_unit: Bool) -> Text {
     :description(id) => "description \"} unit 7 [{spelled(id)}] # \{\";"
     :near_miss(id) => "description \"{spelled(id)}/2 x{spelled(id)}\";"
     :nested(id) => "{inner_section(is_unit)} \{\n          description {spelled(id)};\n        }"
+    :comment(id) => "# moved to {spelled(id)}"
     :plain => "mtu 9000;"
     :blank => ""
   }
@@ -181,6 +183,7 @@ fn Device.set_lines(self) -> List<Text> {
       :description(id) => "{path} description \"unit 7 [{spelled(id)}] #\""
       :near_miss(id) => "{path} description \"{spelled(id)}/2 x{spelled(id)}\""
       :nested(id) => "{path} {inner_section(@is_unit(at))} description {spelled(id)}"
+      :comment(id) => "{path} enable # moved to {spelled(id)}"
       :plain => "{path} mtu 9000"
       :blank => ""
     })

@@ -27,8 +27,15 @@ test "a block is an interface line and the indented lines below it" {
 }
 
 test "a separator ends a block, even if indented lines follow" {
-  expect blocks_of("interface e0\n mtu 9\n{each("!", "#")}\n ip route AB-1")
+  expect blocks_of("interface e0\n mtu 9\n{each("!", "#", "!-----")}\n ip route AB-1")
     == [("e0", "interface e0\n mtu 9\n")]
+}
+
+test "a comment doesn't end a block, and one below the block isn't in it" {
+  (mark, indent, closing) = each(("!", " ", ""), ("#", " ", ""), ("!", "", "exit\n"))
+  block = "interface e0\n{mark} moved\n{indent}a\n{mark}AB-1\n{indent}b\n"
+  expect blocks_of("{block}{closing}{mark} AB-2\ninterface e1")
+    == [("e0", block), ("e1", "interface e1\n")]
 }
 
 test "a block that isn't indented runs to its exit" {

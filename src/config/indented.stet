@@ -25,10 +25,12 @@ fn is_mode(word: Str) -> Bool {
 
 // Returns the lines at the start of `following` that belong to the block above them.
 fn body(following: [Str]) -> [Str] {
-  end = following.find_where(line => not is_indented(line) and not line.is_blank())
-    else following.size
-  indented = following[..end]
-  if not indented.all(line => line.is_blank()) { return indented }
+  end = following.find_where(line => ends_indented_block(line)) else following.size
+
+  // A comment below the last indented line is about whatever comes next.
+  if following[..end].find_last_where(line => is_indented(line)) is some(last) {
+    return following[..last + 1]
+  }
 
   // Some switches indent nothing, and close each block with `exit`.
   if following.find_where(line => ends_flat_block(line)) is some(stop)
@@ -36,15 +38,27 @@ fn body(following: [Str]) -> [Str] {
     return following[..stop]
   }
 
-  indented
+  []
+}
+
+fn ends_indented_block(line: Str) -> Bool {
+  not (is_indented(line) or line.is_blank() or is_comment(line))
 }
 
 fn ends_flat_block(line: Str) -> Bool {
   line.trim_end() == "exit"
-    or line.starts_with("!")
-    or line.starts_with("#")
-    or (is_indented(line) and not line.is_blank())
+    or (is_marked(line) and not is_comment(line))
+    or is_indented(line)
     or declared_name(line) is not none
 }
 
-fn is_indented(line: Str) -> Bool { line.starts_with(" ") or line.starts_with("\t") }
+// A marked line that says nothing, such as `!` or `#-----`, is a separator and not a comment.
+fn is_comment(line: Str) -> Bool {
+  is_marked(line) and line.bytes.any(byte => byte.is_letter() or byte.is_digit() or byte >= 128)
+}
+
+fn is_marked(line: Str) -> Bool { line.starts_with("!") or line.starts_with("#") }
+
+fn is_indented(line: Str) -> Bool {
+  (line.starts_with(" ") or line.starts_with("\t")) and not line.is_blank()
+}
