@@ -5,6 +5,7 @@
 - **Should an ID match at the end or in the middle of a longer one?** SPEC.md only rules out prefixes. So with `77` and `AB.77` both in the inventory, the text `AB.77` mentions both, and its interface is reported as having several IDs.
 - **Does case matter?** SPEC.md doesn't say. We match exactly, so `ab-1` isn't `AB-1`.
 - **Is a subinterface an interface of its own?** We say that it is, and that a link's ends can be on one device. So a port and its subinterface that both carry an ID count as two interfaces, and are linked if no other has it.
+- **Does an ID in a comment count, and for which interface?** We count it inside a block, and not between blocks. But Junos prints an annotation above the statement that it's about, so a `/* … */` on a line of its own belongs to the port or unit below it.
 
 ## Rules that must always hold
 1. An ID is found only where the characters on either side of it aren't letters, digits, dashes or slashes.

@@ -18,11 +18,13 @@ type Delimiter = caret_c | control_c | hash | bang | quote | huawei | eof | asa
 type Settings = List<Setting> where it.size <= 4
 type Asides = List<Aside> where it.size <= 3
 
-// A unit is a subinterface of the last port before it.
-data Interface { above: Asides, is_unit: Bool, settings: Settings }
+// A unit is a subinterface of the last port before it. Only braces have annotations, so the other
+// layouts write one as a description.
+data Interface { above: Asides, is_unit: Bool, annotation: Id?, settings: Settings }
 type Interfaces = List<Interface> where it.size <= 5
 
-pub data Device { interfaces: Interfaces, below: Asides, has_crlf: Bool }
+// In a remarked dump, each brace of the interfaces has a tag or a comment beside it.
+pub data Device { interfaces: Interfaces, below: Asides, has_crlf: Bool, is_remarked: Bool }
 pub type Network = List<Device> where it.size <= 4
 
 // Returns each interface's name, with the IDs that were put on it.
@@ -32,8 +34,12 @@ pub fn Device.planted(self) -> List<(Text, List<Id>)> {
 
 fn range_of(size: Int) -> List<Int> { List.filled_by(size, at => at) }
 
+fn Interface.all_settings(self) -> List<Setting> {
+  if @annotation is some(id) { [Setting.description(id)] + @settings } else { @settings }
+}
+
 fn Interface.ids(self) -> List<Id> {
-  @settings.filter_map(setting => match setting {
+  @all_settings().filter_map(setting => match setting {
     :description(id) | :nested(id) | :comment(id) => some(id)
     :near_miss(_) | :plain | :blank => none
   })
@@ -65,7 +71,7 @@ fn Device.cisco_lines(self, is_flat: Bool) -> List<Text> {
   for at, interface in @interfaces {
     lines += interface.above.map(cisco_aside)
     lines.push("interface {@name(at)}")
-    lines += interface.settings.map(setting => cisco_setting(setting, indent))
+    lines += interface.all_settings().map(setting => cisco_setting(setting, indent))
     if is_flat { lines.push("exit") }
   }
 
@@ -128,23 +134,29 @@ fn Device.brace_lines(self) -> List<Text> {
     is_unit = @is_unit(at)
     for aside in interface.above {
       if aside is :comment(id) and not is_unit {
-        ports.push("    # was {spelled(id)}")
+        ports.push("    # ge-0/0/8 \{ description {spelled(id)};")
       } else {
         above.push(brace_aside(aside))
       }
     }
 
-    settings = interface.settings.map(setting => brace_setting(setting, is_unit))
-    if is_unit {
-      ports += ["        unit {at} \{"] + settings.map(line => "            {line}") + ["        }"]
-    } else {
-      ports += ["    {@port(at)} \{"] + settings.map(line => "        {line}")
-    }
-
-    if at + 1 == @interfaces.size or not @is_unit(at + 1) { ports.push("    }") }
+    indent = if is_unit { "        " } else { "    " }
+    if interface.annotation is some(id) { ports.push("{indent}/* To\n{spelled(id)} \{\n}\n*/") }
+    ports.push(indent + @opening(if is_unit { "unit {at}" } else { @port(at) }))
+    ports += interface.settings.map(setting => "{indent}    {brace_setting(setting, is_unit)}")
+    if is_unit { ports.push(indent + @closing()) }
+    if at + 1 == @interfaces.size or not @is_unit(at + 1) { ports.push("    {@closing()}") }
   }
 
-  above + ["interfaces \{"] + ports + ["}"] + @below.map(brace_aside)
+  above + [@opening("interfaces")] + ports + [@closing()] + @below.map(brace_aside)
+}
+
+fn Device.opening(self, heading: Str) -> Text {
+  if @is_remarked { "inactive: {heading} \{ ## Warning: 'unit' }" } else { "{heading} \{" }
+}
+
+fn Device.closing(self) -> Text {
+  if @is_remarked { "} /* \" \{ */" } else { "}" }
 }
 
 fn brace_setting(setting: Setting, is_unit: Bool) -> Text {
@@ -152,7 +164,7 @@ fn brace_setting(setting: Setting, is_unit: Bool) -> Text {
     :description(id) => "description \"} unit 7 [{spelled(id)}] # \{\";"
     :near_miss(id) => "description \"{spelled(id)}/2 x{spelled(id)}\";"
     :nested(id) => "{inner_section(is_unit)} \{\n          description {spelled(id)};\n        }"
-    :comment(id) => "# moved to {spelled(id)}"
+    :comment(id) => "# moved to {spelled(id)} \{"
     :plain => "mtu 9000;"
     :blank => ""
   }
@@ -165,7 +177,7 @@ fn inner_section(is_unit: Bool) -> Text {
 fn brace_aside(aside: Aside) -> Text {
   match aside {
     :separator => ""
-    :comment(id) => "## was {spelled(id)}"
+    :comment(id) => "/* Was:\n{lookalikes(id)}\n*/"
     :global(id) => "version {spelled(id)};"
     :banner(_, id) => "system \{\n login \{\n  message \"{lookalikes(id)}\";\n }\n}"
     :section(id) =>
@@ -179,7 +191,7 @@ fn Device.set_lines(self) -> List<Text> {
     path = "set interfaces {@port(at)}" + if @is_unit(at) { " unit {at}" } else { "" }
     lines += interface.above.map(set_aside)
     lines.push("{path} enable")
-    lines += interface.settings.map(setting => match setting {
+    lines += interface.all_settings().map(setting => match setting {
       :description(id) => "{path} description \"unit 7 [{spelled(id)}] #\""
       :near_miss(id) => "{path} description \"{spelled(id)}/2 x{spelled(id)}\""
       :nested(id) => "{path} {inner_section(@is_unit(at))} description {spelled(id)}"

@@ -128,6 +128,39 @@ test "Junos's braces give a block for each port, and for each unit but 0" {
   ]
 }
 
+test "a comment beside a brace doesn't hide it, and a brace in a comment isn't one" {
+  comment = each("## SECRET-DATA", "# a \{", "/* } */", "/* a \{\n}\ninterface e9\n*/")
+  text =
+    ["interfaces \{", " e0 \{", "  a;", " }", " e1 \{", " }", "}"].map(line => "{line} {comment}\n")
+  expect blocks_of(text.join("")) == [("e0", text[1..4].join("")), ("e1", text[4..6].join(""))]
+}
+
+test "an annotation belongs to the statement below it" {
+  text = [
+    `interfaces {`,
+    `  /* AB-1 */`,
+    `  e0 {`,
+    `    /* AB-2 */`,
+    `    unit 1;`,
+    `    /* AB-3 */`,
+    `  }`,
+    `  /* AB-4 */`,
+    `}`,
+  ]
+  expect blocks_of(text.join("\n"))
+    == [("e0", "{(text[1..3] + text[5..7]).join("\n")}\n"), ("e0.1", "{text[3..5].join("\n")}\n")]
+}
+
+test "statements that share a line go to their own interfaces" {
+  expect blocks_of(`interfaces { e0 { a; } e1 { b; } } snmp { e2 { c; } }`)
+    == [("e0", " e0 \{\n a;\n }\n"), ("e1", " e1 \{\n b;\n }\n")]
+}
+
+test "a tag doesn't hide a section" {
+  tag = each("inactive:", "protect:", "replace:", "protect: inactive:", "inactive: protect:")
+  expect names_in("{tag} interfaces \{\n {tag} e0 \{\n  {tag} unit 1;\n }\n}") == ["e0", "e0.1"]
+}
+
 test "Junos's set commands are gathered by interface" {
   text = [
     `set interfaces ge-0/0/0 description "unit 3 AB-1"`,
@@ -148,8 +181,15 @@ test "a damaged dump gives only lines that it has" {
   at = each(0..every_layout.size)
   if each(true, false) { bytes.truncate(at) } else { bytes[at] = each(' ', '\n', '{', '}', ';') }
   text = bytes.utf8_lossy()
+
+  // Damage can put several of Junos's statements on a line, which then comes back in pieces.
+  pieces = text.lines().flat_map(line => {
+    ends = line.replace("\{", "\{\n").replace("}", "}\n").replace(";", ";\n")
+    ends.lines().map(piece => "{piece}")
+  })
+
   for _, block in interface_blocks(text) {
-    expect block.lines().all(line => text.lines().has(line))
+    expect block.lines().all(line => text.lines().has(line) or pieces.has(line))
   }
 }
 

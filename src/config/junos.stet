@@ -1,30 +1,53 @@
 // Junos's two layouts: nested braces, and the `set` commands of `display set`. A port's unit 0 is
 // the port itself, and any other unit is a subinterface, such as ge-0/0/0.10.
 
-// Calls `add(name, line)` for each line that belongs to an interface.
+import ./statements
+
+// Calls `add(name, line)` for each line that belongs to an interface. A line that has several
+// statements is passed on in pieces.
 internal fn each_interface_line(lines: [Str], add: fn(Str, Str)) {
   // The words that opened each enclosing brace, while inside the top-level `interfaces`.
   var sections = List<List<Str>>()
+
+  // Junos prints an annotation above the statement that it's about.
+  var annotations = List<Str>()
   for line in lines {
-    if line.trim_end() == "interfaces \{" {
-      sections = [["interfaces"]]
-    } else if line.starts_with("set interfaces ") {
+    if line.starts_with("set interfaces ") {
       if interface_at(line.words().list()[1..]) is some(name) { add(name, line) }
-    } else if not sections.is_empty() {
-      statement = line.trim().trim_prefix("inactive: ").trim_prefix("protect: ")
-      opening = statement.strip_suffix(" \{")
-      if opening is some(heading) { sections.push(heading.words().list()) }
+      continue
+    }
+
+    if opens_interfaces(line) { sections.clear() } else if sections.is_empty() { continue }
+    for statement in statements.split(line) {
+      if statement.ending is none and statement.text.trim_start().starts_with("/*") {
+        annotations.push(statement.text)
+        continue
+      }
 
       // A statement with no braces, such as `unit 10;`, can name an interface too.
       var path = sections.flatten()
-      if opening is none and statement.strip_suffix(";") is some(leaf) {
-        path.extend(leaf.words().list())
+      if statement.ending is some(';' | '{') { path.extend(statement.words) }
+      owner = interface_at(path)
+      if statement.ending is not none {
+        if owner is some(name) {
+          for annotation in annotations { add(name, annotation) }
+        }
+
+        annotations.clear()
       }
 
-      if interface_at(path) is some(name) { add(name, line) }
-      if statement == "}" { _ = sections.pop() }
+      if owner is some(name) { add(name, statement.text) }
+      if statement.ending == '{' { sections.push(statement.words) }
+      if statement.ending == '}' { _ = sections.pop() }
     }
   }
+}
+
+// Other sections have an `interfaces` of their own, which is indented.
+fn opens_interfaces(line: Str) -> Bool {
+  if not line.contains("interfaces") or line[0].is_space() { return false }
+  first = statements.split(line)[0]
+  first.words is ["interfaces"] and first.ending == '{'
 }
 
 // Returns the interface that a path such as `interfaces ge-0/0/0 unit 10 description …` is inside.

@@ -1,11 +1,11 @@
-// Splits a dump into lines. A banner counts as one line however many it runs over, so that nothing
-// in it is taken for a setting.
+// Splits a dump into lines. A banner or a /* comment */ counts as one line however many it runs
+// over, so that nothing in it is taken for a setting.
 
 internal fn split(text: Str) -> List<Str> {
   var lines = List<Str>(), rest = text
   while not rest.is_empty() {
     rest = rest[pager_prompt_size(rest.cut('\n').0)..]
-    last_line_at = banner_end(rest) else 0
+    last_line_at = banner_end(rest) else comment_end(rest) else 0
     end = last_line_at + rest[last_line_at..].find_or_end('\n')
     lines.push(rest[..end].trim_suffix("\r"))
     rest = rest[end..].trim_prefix("\n")
@@ -22,6 +22,15 @@ fn pager_prompt_size(line: Str) -> Int {
   }
 
   0
+}
+
+// If the text's first line opens a comment, alone or after a statement, returns where that closes.
+fn comment_end(text: Str) -> Int? {
+  (before, some(_)) = text.cut('\n').0.cut_text("/*") else return none
+  if before.trim_end().bytes.last() is some(last) and last is not ';' | '{' | '}' { return none }
+  if before.count("\"") % 2 == 1 { return none }
+  inside = before.size + 2
+  inside + try text[inside..].find_bytes("*/")
 }
 
 // If the text begins with a banner, returns a place in its last line. One that's never closed isn't
