@@ -22,13 +22,16 @@ pub fn search_folder(folder: Path, inventory: Path, finder: Finder) -> Findings 
     }
 
     if io.is_same_file(entry.path, inventory) { continue }
-    text = encoding.decode(io.read(entry.path))
-    blocks = dump.interface_blocks(text)
-    if blocks.is_empty() { warnings.push("{device} has no interface blocks") }
-    for name, block in blocks { mentions[Interface { device, name }] = finder.ids_in(block) }
+    parsed = dump.parse(encoding.decode(io.read(entry.path)))
+    if parsed.blocks.is_empty() { warnings.push("{device} has no interface blocks") }
+    if parsed.has_unmatched_braces {
+      warnings.push("{device} has braces that don't match, so some interfaces may be missed")
+    }
+
+    for name, block in parsed.blocks { mentions[Interface { device, name }] = finder.ids_in(block) }
 
     // This may be a second copy of one device, or just a name such as Router that nobody changed.
-    hostname = dump.hostname(text) else continue
+    hostname = parsed.hostname else continue
     first = device_by_hostname.get_or_insert(hostname, device)
     if first != device {
       warnings.push(

@@ -150,12 +150,14 @@ test "files that may make the results wrong get a warning" with scenarios {
     write_file("ids", "Oslo,AB-2\nAB-1\n")
     write_file("configs/notes", "AB-1")
     for name in ["r3", "r3.bak"] { write_file("configs/{name}", "hostname r3\ninterface e0\n") }
+    write_file("configs/r4", "interfaces \{\n e0 \{\n")
     result = run_command(command)
     expect result.exit_code == 0
     expect result.stderr.lines() == [
       "circuit-links: warning: each line of ids is read as one ID; for a table, use --column",
       "circuit-links: warning: notes has no interface blocks",
       "circuit-links: warning: r3 and r3.bak both have the hostname r3, but count as two devices",
+      "circuit-links: warning: r4 has braces that don't match, so some interfaces may be missed",
     ]
     expect read_file("links.csv") == usual_links
   })

@@ -5,19 +5,21 @@ import ./indented
 import ./junos
 import ./lines { split }
 
-// Returns each interface's lines by its name, in the dump's order. An interface that's declared
-// twice is still one interface, so that it can't be linked to itself.
-pub fn interface_blocks(text: Str) -> Map<Text, Text> {
+// `blocks` has each interface's lines by its name, in the dump's order. An interface that's
+// declared twice is still one interface, so that it can't be linked to itself.
+pub data Dump { blocks: Map<Text, Text>, hostname: Text?, has_unmatched_braces: Bool }
+
+pub fn parse(text: Str) -> Dump {
   lines = split(text)
   var blocks = Map<Text, Text>()
   indented.each_interface_line(lines, (name, line) => add_line(edit blocks, name, line))
-  junos.each_interface_line(lines, (name, line) => add_line(edit blocks, name, line))
-  blocks
+  braces_match = junos.each_interface_line(lines, (name, line) => add_line(edit blocks, name, line))
+  Dump { blocks, hostname: hostname_in(lines), has_unmatched_braces: not braces_match }
 }
 
 // Returns the first name that the device gives itself.
-pub fn hostname(text: Str) -> Text? {
-  for line in split(text) {
+fn hostname_in(lines: [Str]) -> Text? {
+  for line in lines {
     for keyword in ["hostname ", "sysname ", "host-name ", "set system host-name "] {
       if line.trim().strip_prefix(keyword) is some(name) { return name.trim_suffix(";") }
     }

@@ -1,3 +1,7 @@
+fn interface_blocks(text: Str) -> Map<Text, Text> { parse(text).blocks }
+
+fn hostname(text: Str) -> Text? { parse(text).hostname }
+
 fn blocks_of(text: Str) -> List<(Text, Text)> {
   interface_blocks(text).map((name, block) => (name, block))
 }
@@ -234,6 +238,18 @@ test "a dump that's cut short keeps each line above the cut in its block" {
   }
 
   expect interface_blocks(lines[..kept].join("\n")) == expected
+}
+
+test "a brace that's lost or cut off is noticed" {
+  whole = "interfaces \{\n e0 \{\n  unit 1 \{\n  }\n }\n e1 \{\n }\n}"
+  following = each("", "\nsnmp \{\n a;\n}", "\n{whole}")
+  expect not parse(whole + following).has_unmatched_braces
+
+  at = each("interfaces \{".size..whole.size)
+  expect parse(whole[..at] + following).has_unmatched_braces
+  if whole[at] is '{' | '}' {
+    expect parse(whole[..at] + whole[at + 1..] + following).has_unmatched_braces
+  }
 }
 
 test "the hostname is found in each layout" {

@@ -4,20 +4,27 @@
 import ./statements
 
 // Calls `add(name, line)` for each line that belongs to an interface. A line that has several
-// statements is passed on in pieces.
-internal fn each_interface_line(lines: [Str], add: fn(Str, Str)) {
+// statements is passed on in pieces. Returns whether the braces of `interfaces` match.
+internal fn each_interface_line(lines: [Str], add: fn(Str, Str)) -> Bool {
   // The words that opened each enclosing brace, while inside the top-level `interfaces`.
   var sections = List<List<Str>>()
 
   // Junos prints an annotation above the statement that it's about.
   var annotations = List<Str>()
+  var braces_match = true
   for line in lines {
     if line.starts_with("set interfaces ") {
       if interface_at(line.words().list()[1..]) is some(name) { add(name, line) }
       continue
     }
 
-    if opens_interfaces(line) { sections.clear() } else if sections.is_empty() { continue }
+    if opens_interfaces(line) {
+      if not sections.is_empty() { braces_match = false }
+      sections.clear()
+    } else if sections.is_empty() {
+      continue
+    }
+
     for statement in statements.split(line) {
       if statement.ending is none and statement.text.trim_start().starts_with("/*") {
         annotations.push(statement.text)
@@ -40,7 +47,12 @@ internal fn each_interface_line(lines: [Str], add: fn(Str, Str)) {
       if statement.ending == '{' { sections.push(statement.words) }
       if statement.ending == '}' { _ = sections.pop() }
     }
+
+    // An indented brace was meant to close something further in.
+    if sections.is_empty() and line[0].is_space() { braces_match = false }
   }
+
+  braces_match and sections.is_empty()
 }
 
 // Other sections have an `interfaces` of their own, which is indented.
