@@ -23,8 +23,22 @@ type Asides = List<Aside> where it.size <= 3
 data Interface { above: Asides, is_unit: Bool, annotation: Id?, settings: Settings }
 type Interfaces = List<Interface> where it.size <= 5
 
+// What a terminal's pager leaves at the start of a line, at each page.
+table Pager    | prompt: Str {
+  backspaces   | " --More-- \u{8}\u{8}\u{8}   \u{8}\u{8}\u{8}"
+  returns      | " --More-- \r          \r"
+  escape_codes | "  ---- More ----\u{1b}[42D      \u{1b}[42D"
+}
+
 // In a remarked dump, each brace of the interfaces has a tag or a comment beside it.
-pub data Device { interfaces: Interfaces, below: Asides, has_crlf: Bool, is_remarked: Bool }
+pub data Device {
+  interfaces: Interfaces,
+  below: Asides,
+  has_crlf: Bool,
+  is_remarked: Bool,
+  pager: Pager?,
+}
+
 pub type Network = List<Device> where it.size <= 4
 
 // Returns each interface's name, with the IDs that were put on it.
@@ -62,7 +76,12 @@ pub fn Device.dump(self, layout: Layout) -> Text {
     :set_commands => @set_lines()
   }
 
-  lines.join("\n").replace("\n", if @has_crlf { "\r\n" } else { "\n" })
+  var paged = List<Text>()
+  for at, line in lines.join("\n").lines() {
+    paged.push(if @pager is some(pager) and at % 3 == 2 { pager.prompt + line } else { line })
+  }
+
+  paged.join(if @has_crlf { "\r\n" } else { "\n" })
 }
 
 fn Device.cisco_lines(self, is_flat: Bool) -> List<Text> {

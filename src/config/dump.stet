@@ -3,14 +3,15 @@ pub module
 
 import ./indented
 import ./junos
-import ./lines { split }
+import ./lines { split, without_pager_prompts }
 
 // `blocks` has each interface's lines by its name, in the dump's order. An interface that's
 // declared twice is still one interface, so that it can't be linked to itself.
 pub data Dump { blocks: Map<Text, Text>, hostname: Text?, has_unmatched_braces: Bool }
 
 pub fn parse(text: Str) -> Dump {
-  lines = split(text)
+  cleaned = without_pager_prompts(text)
+  lines = split(cleaned)
   var blocks = Map<Text, Text>()
   indented.each_interface_line(lines, (name, line) => add_line(edit blocks, name, line))
   braces_match = junos.each_interface_line(lines, (name, line) => add_line(edit blocks, name, line))

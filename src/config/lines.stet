@@ -4,7 +4,6 @@
 internal fn split(text: Str) -> List<Str> {
   var lines = List<Str>(), rest = text
   while not rest.is_empty() {
-    rest = rest[pager_prompt_size(rest.cut('\n').0)..]
     last_line_at = banner_end(rest) else comment_end(rest) else 0
     end = last_line_at + rest[last_line_at..].find_or_end('\n')
     lines.push(rest[..end].trim_suffix("\r"))
@@ -14,11 +13,24 @@ internal fn split(text: Str) -> List<Str> {
   lines
 }
 
-// A dump that was captured from a terminal has a prompt at each page, and backspaces that erase it.
-// Left in, the space before it would join the next interface's lines to the block above.
+// A dump that was captured from a terminal has a prompt at each page, and codes that erase it. Left
+// in, the space before it would join the next interface's lines to the block above.
+internal fn without_pager_prompts(text: Str) -> Text {
+  var cleaned = ""
+  for line in text.split_inclusive('\n') { cleaned.add(line[pager_prompt_size(line)..]) }
+  cleaned
+}
+
 fn pager_prompt_size(line: Str) -> Int {
-  if line.trim_start().starts_with("--More--") and line.find_last('\u{8}') is some(at) {
-    return at + 1
+  prompt = line.trim()
+  if prompt is "--More--" | "---- More ----" { return line.size }
+  if prompt.starts_with("--More--") and line.find_last('\u{8}') is some(at) { return at + 1 }
+
+  // Huawei moves the cursor back with an escape code, such as ESC [ 42 D.
+  if prompt.starts_with("---- More ----")
+      and line.cut_last('\u{1b}') is (_, some(code))
+      and code.cut('D') is (_, some(rest)) {
+    return line.size - rest.size
   }
 
   0
