@@ -4,13 +4,14 @@ pub module
 import unicode
 import extra/multi_search { Match }
 
-pub type Finder { ids: List<Text>, searcher: multi_search.Searcher }
+pub type Finder { pub readonly ids: List<Text>, searcher: multi_search.Searcher }
 
 // The search tables for the IDs wouldn't fit in four gigabytes.
 pub data TooManyIds {}
 
 pub fn Finder.new(inventory: Set<Text>) -> Finder fails TooManyIds {
   require not inventory.has("")
+  claim if succeeds { result.ids == inventory.keys() }
 
   ids = inventory.keys()
 
@@ -23,13 +24,100 @@ pub fn Finder.new(inventory: Set<Text>) -> Finder fails TooManyIds {
 
 // Returns the IDs that the text mentions, in the inventory's order.
 pub fn Finder.ids_in(self, text: Str) -> Set<Text> {
-  var occurrences = List<Match>()
-  @searcher.each_end(text, (end, index) => {
-    occurrences.push(Match { start: end - @ids[index].size, end, index })
-  })
+  // Each one is in the inventory, and is somewhere in the text with nothing joined on to it.
+  claim every id in result {
+    @ids.has(id) and any start in 0..=text.size { is_whole_at(text, id, start) }
+  }
 
+  // That the library's search misses nothing is only tested, so the rest suppose it.
+  claim if @hits(text) returns seen and misses_nothing(seen, @ids, text) {
+    // An ID with ASCII boundaries is found, unless a longer one begins at the same place.
+    every id in @ids {
+      every start in 0..=text.size {
+        if is_clear_at(text, id, start) {
+          result.has(id)
+            or any longer in result { longer.size > id.size and is_whole_at(text, longer, start) }
+        }
+      }
+    }
+  }
+
+  claim if @hits(text) returns seen and misses_nothing(seen, @ids, text) {
+    // No ID is found just because it's a prefix of a longer one that's there.
+    every id in result {
+      any start in 0..=text.size {
+        is_whole_at(text, id, start) and every other in @ids {
+          if is_clear_at(text, other, start) { other.size <= id.size }
+        }
+      }
+    }
+  }
+
+  hits = @hits(text)
+  occurrences = hits.map(hit => occurrence_of(hit, @ids, text))
   in_order = mentions(text, occurrences).sorted_by(mention => mention.index)
+  prove every mention in in_order {
+    is_real(mention, @ids, text) and is_whole_at(text, @ids[mention.index], mention.start)
+  }
+
+  prove if misses_nothing(hits, @ids, text) {
+    every mention in in_order {
+      every other in @ids {
+        if is_clear_at(text, other, mention.start) { other.size <= @ids[mention.index].size }
+      }
+    }
+  }
+
   Set.of(in_order.map(mention => @ids[mention.index]))
+}
+
+// The search says where an ID ends, and which one it is.
+data Hit { end: Int, index: Int }
+
+fn Finder.hits(self, text: Str) -> List<Hit> {
+  var hits = List<Hit>()
+  @searcher.each_end(text, (end, index) => hits.push(Hit { end, index }))
+  hits
+}
+
+spec fn misses_nothing(hits: [Hit], ids: [Text], text: [u8]) -> Bool {
+  every index, id in ids {
+    every start in 0..=text.size {
+      if appears_at(text, id, start) {
+        any hit in hits { hit.index == index and hit.end == start + id.size }
+      }
+    }
+  }
+}
+
+// The library doesn't prove its overlapping search, so each hit is checked here.
+fn occurrence_of(hit: Hit, ids: [Text], text: [u8]) -> Match {
+  claim result.index == hit.index and result.end == hit.end and is_real(result, ids, text)
+
+  id = ids[hit.index]
+  start = hit.end - id.size
+  if text[start..hit.end] != id.bytes { panic("the search reported an ID that isn't there") }
+  Match { start, end: hit.end, index: hit.index }
+}
+
+spec fn is_real(occurrence: Match, ids: [Text], text: [u8]) -> Bool {
+  0 <= occurrence.index < ids.size
+    and occurrence.end == occurrence.start + ids[occurrence.index].size
+    and appears_at(text, ids[occurrence.index], occurrence.start)
+}
+
+// Whether the ID is at this place, and not next to an ASCII letter, digit, dash or slash.
+spec fn is_whole_at(text: [u8], id: [u8], start: Int) -> Bool {
+  appears_at(text, id, start)
+    and not is_id_byte(text, start - 1)
+    and not is_id_byte(text, start + id.size)
+}
+
+// Whether it's there with some other ASCII character, or the text's edge, on both sides.
+spec fn is_clear_at(text: [u8], id: [u8], start: Int) -> Bool {
+  appears_at(text, id, start)
+    and is_boundary(text, start - 1)
+    and is_boundary(text, start + id.size)
 }
 
 // Picks the occurrences that count: of those that stand alone, the longest at each place.

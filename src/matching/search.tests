@@ -79,4 +79,8 @@ test "finds what trying every ID at every place finds" (ids: List<Id>, pieces: L
   }
 
   expect found(ids.map(id => spelled(id)), spelled(text)) == expected.keys().sorted()
+
+  // The claims of `ids_in` suppose this.
+  finder = Finder(Set.of(ids.map(id => spelled(id))))
+  claim misses_nothing(finder.hits(spelled(text)), finder.ids, spelled(text))
 }
