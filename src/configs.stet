@@ -1,6 +1,6 @@
 // Searches the folder of configuration dumps, one dump at a time.
 import io
-import config/dump
+import config/dump { Dump }
 import matching/circuits { Interface, Mentions }
 import matching/search { Finder }
 import ./encoding
@@ -11,9 +11,55 @@ pub data Findings { mentions: Mentions, warnings: List<Text> }
 // Each file is a device, named by its path below the folder. A dump that can't be read fails the
 // whole search, since without it a flagged ID could pass for a link.
 pub fn search_folder(folder: Path, inventory: Path, finder: Finder) -> Findings {
+  // Every file that isn't hidden is read, apart from the inventory.
+  claim if succeeds {
+    any io.walk(walked, _, _) returned entries {
+      walked == folder and every entry in entries {
+        if entry.stat.kind is :file and not is_hidden(entry.name) {
+          io.is_same_file(entry.path, inventory) returned true or read_dump(entry) returned _
+        }
+      }
+    }
+  }
+
+  // No block of a dump is left out.
+  claim if succeeds {
+    every read_dump(entry) returned parsed { has_each_block(result.mentions, entry.name, parsed) }
+  }
+
+  // An interface has just the IDs of its own block, in its own device's dump.
+  claim if succeeds {
+    every interface, ids in result.mentions {
+      any read_dump(entry) returned parsed {
+        entry.name == interface.device
+          and parsed.blocks.get(interface.name) is some(block)
+          and identical(ids, finder.ids_in(block))
+      }
+    }
+  }
+
   var mentions: Mentions = Map(), warnings = List<Text>()
   var device_by_hostname = Map<Text, Text>()
-  for entry in io.walk(folder, below => not is_hidden(below)) {
+  listing = io.walk(folder, below => not is_hidden(below))
+  for at, entry in listing {
+    invariant every earlier in listing[..at] {
+      if earlier.stat.kind is :file and not is_hidden(earlier.name) {
+        io.is_same_file(earlier.path, inventory) returned true or read_dump(earlier) returned _
+      }
+    }
+
+    invariant every read_dump(earlier) returned seen {
+      has_each_block(mentions, earlier.name, seen)
+    }
+
+    invariant every interface, ids in mentions {
+      any read_dump(earlier) returned seen {
+        earlier.name == interface.device
+          and seen.blocks.get(interface.name) is some(block)
+          and identical(ids, finder.ids_in(block))
+      }
+    }
+
     device = entry.name
     if is_hidden(device) or entry.stat.kind is :folder { continue }
     if entry.stat.kind is not :file {
@@ -22,13 +68,13 @@ pub fn search_folder(folder: Path, inventory: Path, finder: Finder) -> Findings 
     }
 
     if io.is_same_file(entry.path, inventory) { continue }
-    parsed = dump.parse(encoding.decode(io.read(entry.path)))
+    parsed = read_dump(entry)
     if parsed.blocks.is_empty() { warnings.push("{device} has no interface blocks") }
     if parsed.has_unmatched_braces {
       warnings.push("{device} has braces that don't match, so some interfaces may be missed")
     }
 
-    for name, block in parsed.blocks { mentions[Interface { device, name }] = finder.ids_in(block) }
+    credit(edit mentions, device, parsed.blocks, finder)
 
     // This may be a second copy of one device, or just a name such as Router that nobody changed.
     hostname = parsed.hostname else continue
@@ -41,6 +87,45 @@ pub fn search_folder(folder: Path, inventory: Path, finder: Finder) -> Findings 
   }
 
   Findings { mentions, warnings }
+}
+
+spec fn has_each_block(mentions: Mentions, device: Text, parsed: Dump) -> Bool {
+  every name, _ in parsed.blocks { mentions.has(Interface { device, name }) }
+}
+
+fn read_dump(entry: io.WalkEntry) -> Dump {
+  claim if succeeds {
+    any io.read(path, _) returned bytes {
+      path == entry.path and result == dump.parse(encoding.decode(bytes))
+    }
+  }
+
+  dump.parse(encoding.decode(io.read(entry.path)))
+}
+
+// Gives each of a device's interfaces the IDs that its block mentions.
+fn credit(edit mentions: Mentions, device: Text, blocks: Map<Text, Text>, finder: Finder) {
+  claim every interface: Interface {
+    if interface.device == device and blocks.get(interface.name) is some(block) {
+      mentions.get(interface) is some(ids) and identical(ids, finder.ids_in(block))
+    } else {
+      identical(mentions.get(interface), (old mentions).get(interface))
+    }
+  }
+
+  for name, block in blocks {
+    invariant every interface: Interface {
+      if interface.device == device
+          and blocks.get(interface.name) is some(own)
+          and not _rest.has(interface.name) {
+        mentions.get(interface) is some(ids) and identical(ids, finder.ids_in(own))
+      } else {
+        identical(mentions.get(interface), (old mentions).get(interface))
+      }
+    }
+
+    mentions[Interface { device, name }] = finder.ids_in(block)
+  }
 }
 
 // Hidden files, such as an editor's backups and .git, often hold old copies of the dumps.
