@@ -5,49 +5,137 @@ import printf
 import unicode
 import matching/circuits { Circuit, Interface, Mentions, with_several_ids }
 
-data Counts { linked: Int, flagged: Int, single: Int, never_found: Int }
-
 pub fn render(traced: [Circuit], mentions: Mentions) -> Text {
-  crowded = with_several_ids(mentions)
-  var report = ""
-  for problem in circuit_problems(traced) + interface_problems(crowded) {
-    // Names and IDs come from other people's files, and mustn't add a line or drive the terminal.
-    report.add("{printf.replace_control_chars(problem)}\n")
+  // The report is the problem lines, a blank line if there are any, and the counts.
+  claim if problem_lines(traced, mentions) returns lines
+      and count_rows(traced, mentions) returns rows {
+    result.bytes
+      == ended(lines)
+        + (if lines.is_empty() { "" } else { "\n" }).bytes
+        + unicode.format_table(rows, [:left, :right]).bytes
   }
 
-  if not report.is_empty() { report.add("\n") }
+  lines = problem_lines(traced, mentions)
+  var report = ""
+  for at, line in lines {
+    invariant report.bytes == ended(lines[..at])
+
+    report.add("{line}\n")
+  }
+
+  if not lines.is_empty() { report.add("\n") }
+  report + unicode.format_table(count_rows(traced, mentions), [:left, :right])
+}
+
+spec fn ended(lines: [Text]) -> [u8] { lines.flat_map(line => "{line}\n".bytes) }
+
+fn problem_lines(traced: [Circuit], mentions: Mentions) -> List<Text> {
+  // There's a line for each unlinked circuit, then for each interface with several IDs, and no
+  // more.
+  claim result.size == unlinked(traced).size + with_several_ids(mentions).size
+  claim every at, circuit in unlinked(traced) {
+    result[at] == printf.replace_control_chars(circuit_line(circuit))
+  }
+
+  claim every at, entry in with_several_ids(mentions).entry_list() {
+    result[unlinked(traced).size + at]
+      == printf.replace_control_chars(interface_line(entry.key, entry.value))
+  }
+
+  // Names and IDs come from other people's files, and mustn't add a line or drive the terminal.
+  claim every line in result {
+    every byte in line.bytes { byte >= ' ' and byte != 127 }
+  }
+
+  problems = unlinked(traced).map(circuit => circuit_line(circuit))
+    + with_several_ids(mentions).entry_list().map(entry => interface_line(entry.key, entry.value))
+  problems.map(problem => printf.replace_control_chars(problem))
+}
+
+// Every ID in the inventory is either a link, which the table has, or on one problem line.
+pub proof fn each_id_is_reported_once(inventory: Set<Text>, mentions: Mentions, id: Text) {
+  require inventory.has(id)
+  claim if circuits.trace_circuits(inventory, mentions) returns traced
+      and unlinked(traced) returns listed {
+    traced.count(circuit => circuit.id == id and circuit.status is :linked(_, _))
+        + listed.count(circuit => circuit.id == id)
+      == 1
+  }
+}
+
+// Returns the circuits that have a problem, grouped by its kind.
+fn unlinked(traced: [Circuit]) -> List<Circuit> {
+  claim every circuit in result { traced.has(circuit) and circuit.status is not :linked(_, _) }
+  claim every id: Text {
+    result.count(circuit => circuit.id == id)
+      == traced.count(circuit => circuit.id == id and circuit.status is not :linked(_, _))
+  }
+
+  traced.filter(circuit => circuit.status is :flagged(_))
+    + traced.filter(circuit => circuit.status is :single(_))
+    + traced.filter(circuit => circuit.status is :never_found)
+}
+
+fn circuit_line(circuit: Circuit) -> Text {
+  // A line begins with the circuit's own status and ID.
+  claim if circuit.status is :flagged(_) { result.starts_with("flagged      {circuit.id}: ") }
+  claim if circuit.status is :single(_) { result.starts_with("single       {circuit.id}: ") }
+  claim if circuit.status is :never_found { result == "never found  {circuit.id}" }
+
+  match circuit.status {
+    :linked(_, _) => panic("a link isn't a problem")
+    :flagged(many) => "flagged      {circuit.id}: {many.map(label).join(", ")}"
+    :single(only) => "single       {circuit.id}: {label(only)}"
+    :never_found => "never found  {circuit.id}"
+  }
+}
+
+fn interface_line(interface: Interface, ids: Set<Text>) -> Text {
+  claim result.starts_with("several IDs  {interface.device} {interface.name}: ")
+
+  "several IDs  {label(interface)}: {ids.keys().join(", ")}"
+}
+
+fn label(interface: Interface) -> Text { "{interface.device} {interface.name}" }
+
+fn count_rows(traced: [Circuit], mentions: Mentions) -> List<List<Text>> {
+  // Each label has its own count beside it.
+  claim result.size == 7
+  claim shows(result, "Interfaces searched", mentions.size)
+  claim shows(result, "IDs in the inventory", traced.size)
+  claim shows(result, "  linked", traced.count(circuit => circuit.status is :linked(_, _)))
+  claim shows(
+    result,
+    "  flagged (on more than two interfaces)",
+    traced.count(circuit => circuit.status is :flagged(_)),
+  )
+  claim shows(
+    result,
+    "  single (on only one)",
+    traced.count(circuit => circuit.status is :single(_)),
+  )
+  claim shows(result, "  never found", traced.count(circuit => circuit.status is :never_found))
+  claim shows(result, "Interfaces with several IDs", mentions.values().count(ids => ids.size >= 2))
+
   counts = count_statuses(traced)
-  rows: List<List<Text>> = [
+  [
     ["Interfaces searched", "{mentions.size}"],
     ["IDs in the inventory", "{traced.size}"],
     ["  linked", "{counts.linked}"],
     ["  flagged (on more than two interfaces)", "{counts.flagged}"],
     ["  single (on only one)", "{counts.single}"],
     ["  never found", "{counts.never_found}"],
-    ["Interfaces with several IDs", "{crowded.size}"],
+    ["Interfaces with several IDs", "{with_several_ids(mentions).size}"],
   ]
-  report + unicode.format_table(rows, [:left, :right])
 }
 
-fn circuit_problems(traced: [Circuit]) -> List<Text> {
-  var flagged = List<Text>(), single = List<Text>(), never_found = List<Text>()
-  for circuit in traced {
-    match circuit.status {
-      :linked(_, _) => {}
-      :flagged(many) => flagged.push("flagged      {circuit.id}: {many.map(label).join(", ")}")
-      :single(only) => single.push("single       {circuit.id}: {label(only)}")
-      :never_found => never_found.push("never found  {circuit.id}")
-    }
+spec fn shows(rows: [List<Text>], title: Str, count: Int) -> Bool {
+  any row in rows {
+    row.size == 2 and row[0] == title and row[1].bytes == signed_decimal(count)
   }
-
-  flagged + single + never_found
 }
 
-fn interface_problems(crowded: Mentions) -> List<Text> {
-  crowded.map((interface, ids) => "several IDs  {label(interface)}: {ids.keys().join(", ")}")
-}
-
-fn label(interface: Interface) -> Text { "{interface.device} {interface.name}" }
+data Counts { linked: Int, flagged: Int, single: Int, never_found: Int }
 
 fn count_statuses(traced: [Circuit]) -> Counts {
   claim result.linked + result.flagged + result.single + result.never_found == traced.size
