@@ -53,6 +53,29 @@ fn is_output_an_input(options: Options) -> Bool {
 }
 
 fn run(options: Options) {
+  // The only file that's changed is --out, and only once it's known not to be an input.
+  claim never uses files except [files.read, save_table]
+  claim before save_table(out, _) {
+    out == options.out.path() and is_output_an_input(options) returned false
+  }
+
+  // The table and the report are both made from this inventory and this folder's search.
+  claim if succeeds {
+    any read_inventory(_) returned listed {
+      any configs.search_folder(folder, _, searched_with) returned found {
+        folder == options.configs.path()
+          and searched_with.ids == listed.keys()
+          and any save_table(_, saved) returned _ {
+            saved == link_table.render(circuits.trace_circuits(listed, found.mentions))
+          }
+          and any print_report(printed) returned _ {
+            printed
+              == problems.render(circuits.trace_circuits(listed, found.mentions), found.mentions)
+          }
+      }
+    }
+  }
+
   clashes = is_output_an_input(options) catch e { fail Failure.bad_input("{e}") }
   if clashes {
     fail Failure.bad_input("--out can't be the inventory, or be among the dumps")
@@ -73,11 +96,23 @@ fn run(options: Options) {
 
   for warning in findings.warnings { warn(warning) }
   traced = circuits.trace_circuits(ids, findings.mentions)
-  io.save_or_print(options.out.path(), add => add(link_table.render(traced))) catch e {
+  save_table(options.out.path(), link_table.render(traced))
+  print_report(problems.render(traced, findings.mentions))
+}
+
+fn save_table(out: Path, text: Str) {
+  claim never uses files except [io.save_or_print]
+  claim before io.save_or_print(path, _) { path == out }
+
+  io.save_or_print(out, add => add(text)) catch e {
     fail Failure.write_failed("can't save the link table: {e}")
   }
+}
 
-  io.with_stdout(add => add(problems.render(traced, findings.mentions))) catch e {
+fn print_report(text: Str) {
+  claim if succeeds { io.printed() == text.bytes }
+
+  io.with_stdout(add => add(text)) catch e {
     fail Failure.write_failed("the report is incomplete: {e}")
   }
 }
