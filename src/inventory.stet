@@ -21,6 +21,11 @@ pub Problem is Shown {
 
 // Reads an ID from each line that isn't blank.
 pub fn from_list(text: Str) -> Set<Text> {
+  claim every line in text.lines() { unicode.trim(line) == "" or result.has(unicode.trim(line)) }
+  claim every id in result {
+    id != "" and any line in text.lines() { unicode.trim(line) == id }
+  }
+
   var ids = Set<Text>()
   for line in text.lines() { add_id(edit ids, line) }
   ids
@@ -33,7 +38,7 @@ pub fn looks_like_table(text: Str) -> Bool {
 
 // Reads the IDs in one column of a CSV table, whose first row names the columns.
 pub fn from_table(text: Str, column_name: Str) -> Set<Text> {
-  var reader = csv.reader(text, csv.guess_separator(text))
+  var reader = csv.reader(text, separator_of(text))
   if not reader.next() { fail Problem.no_such_column(column_name) }
   width = reader.row.size
   column = find_column(reader.row, column_name)
@@ -49,6 +54,15 @@ pub fn from_table(text: Str, column_name: Str) -> Set<Text> {
 
   ids
 }
+
+// The guess may settle on a character that's only in the cells below the header.
+fn separator_of(text: Str) -> csv.Separator {
+  (header, _) = text.trim_start_chars(line_breaks).cut('\n')
+  guess = csv.guess_separator(text)
+  if header.has(guess) { guess } else { csv.guess_separator(header) }
+}
+
+const line_breaks = ascii_set("\r\n")
 
 fn find_column(header: [Text], name: Str) -> Int {
   is_wanted = header.map(cell => unicode.equals_no_case(unicode.trim(cell), unicode.trim(name)))

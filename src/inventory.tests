@@ -11,9 +11,43 @@ test "a table's IDs come from the named column, whatever its separator" {
 }
 
 expect from_table("id\nA\nB", "id").keys() == ["A", "B"]
+expect from_table("id\nA;1\nA;2", "id").keys() == ["A;1", "A;2"]
 expect from_table("", "id") fails Problem.no_such_column("id")
 expect from_table("a,b\n1,2", "id") fails Problem.no_such_column("id")
 expect from_table("id,ID\n1,2", "id") fails Problem.repeated_column("id")
 expect from_table("site,id\na,1\nb,c,2", "id") fails Problem.wrong_cell_count(3)
 expect from_table("site,id\na,1\nb", "id") fails Problem.wrong_cell_count(3)
 expect from_table("site,id\na,\"1\n2\"", "id") fails Problem.line_break_in_id(2)
+
+table Symbol | text: Str {
+  letter     | "a"
+  digit      | "1"
+  space      | " "
+  comma      | ","
+  semicolon  | ";"
+  bar        | "|"
+  quote      | "\""
+}
+
+type Cell = List<Symbol> where it.size <= 4
+
+// Quotes a cell only if it needs it, as a spreadsheet does.
+fn written(cell: Cell, separator: Str) -> Text {
+  text = spelled(cell)
+  if text.contains(separator) or text.has('"') { "\"{text.replace("\"", "\"\"")}\"" } else { text }
+}
+
+fn spelled(cell: Cell) -> Text { cell.map(symbol => symbol.text).join("") }
+
+test "a drawn table gives its column's IDs, whatever its cells hold" (rows: List<(Cell, Cell)>) {
+  expected =
+    Set.of<Text>(rows.map(((_, id)) => "{spelled(id).trim()}").filter(id => id != "")).keys()
+  for separator in [",", ";", "\t", "|"] {
+    lines =
+      rows.map(((site, id)) => "{written(site, separator)}{separator}{written(id, separator)}\n")
+    expect from_table("site{separator}id\n{lines.join("")}", "id").keys() == expected
+  }
+
+  expect from_table("id\n{rows.map(((_, id)) => written(id, ",")).join("\n")}", "id").keys()
+    == expected
+}
