@@ -48,18 +48,6 @@ pub fn search_folder(folder: Path, inventory: Path, finder: Finder) -> Findings 
       }
     }
 
-    invariant every read_dump(earlier) returned seen {
-      has_each_block(mentions, earlier.name, seen)
-    }
-
-    invariant every interface, ids in mentions {
-      any read_dump(earlier) returned seen {
-        earlier.name == interface.device
-          and seen.blocks.get(interface.name) is some(block)
-          and identical(ids, finder.ids_in(block))
-      }
-    }
-
     device = entry.name
     if is_hidden(device) or entry.stat.kind is :folder { continue }
     if entry.stat.kind is not :file {

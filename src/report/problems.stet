@@ -77,6 +77,8 @@ fn unlinked(traced: [Circuit]) -> List<Circuit> {
 }
 
 fn circuit_line(circuit: Circuit) -> Text {
+  proved require circuit.status is not :linked(_, _)
+
   // A line begins with the circuit's own status and ID.
   claim if circuit.status is :flagged(_) { result.starts_with("flagged      {circuit.id}: ") }
   claim if circuit.status is :single(_) { result.starts_with("single       {circuit.id}: ") }
