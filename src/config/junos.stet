@@ -3,11 +3,15 @@
 
 import ./statements
 
+// Only this many words of a path say which interface it's in: `interfaces PORT unit NUMBER`.
+const naming_words = 4
+
 // Calls `add(name, line)` for each line that belongs to an interface. A line that has several
 // statements is passed on in pieces. Returns whether the braces of `interfaces` match.
 internal fn each_interface_line(lines: [Str], add: fn(Str, Str)) -> Bool {
-  // The words that opened each enclosing brace, while inside the top-level `interfaces`.
-  var sections = List<List<Str>>()
+  // The words that opened each enclosing brace, while inside the top-level `interfaces`, and where
+  // each section's words begin among them.
+  var path = List<Str>(), sections = List<Int>()
 
   // Junos prints an annotation above the statement that it's about.
   var annotations = List<Str>()
@@ -20,6 +24,7 @@ internal fn each_interface_line(lines: [Str], add: fn(Str, Str)) -> Bool {
 
     if opens_interfaces(line) {
       if not sections.is_empty() { braces_match = false }
+      path.clear()
       sections.clear()
     } else if sections.is_empty() {
       continue
@@ -32,8 +37,8 @@ internal fn each_interface_line(lines: [Str], add: fn(Str, Str)) -> Bool {
       }
 
       // A statement with no braces, such as `unit 10;`, can name an interface too.
-      var path = sections.flatten()
-      if statement.ending is some(';' | '{') { path.extend(statement.words) }
+      depth = path.size
+      if statement.ending is some(';' | '{') and depth < naming_words { path += statement.words() }
       owner = interface_at(path)
       if statement.ending is not none {
         if owner is some(name) {
@@ -44,8 +49,8 @@ internal fn each_interface_line(lines: [Str], add: fn(Str, Str)) -> Bool {
       }
 
       if owner is some(name) { add(name, statement.text) }
-      if statement.ending == '{' { sections.push(statement.words) }
-      if statement.ending == '}' { _ = sections.pop() }
+      if statement.ending == '{' { sections.push(depth) } else { path.truncate(depth) }
+      if statement.ending == '}' and sections.pop() is some(outer) { path.truncate(outer) }
     }
 
     // An indented brace was meant to close something further in.
@@ -59,7 +64,7 @@ internal fn each_interface_line(lines: [Str], add: fn(Str, Str)) -> Bool {
 fn opens_interfaces(line: Str) -> Bool {
   if not line.contains("interfaces") or line[0].is_space() { return false }
   first = statements.split(line)[0]
-  first.words is ["interfaces"] and first.ending == '{'
+  first.words() is ["interfaces"] and first.ending == '{'
 }
 
 // Returns the interface that a path such as `interfaces ge-0/0/0 unit 10 description …` is inside.

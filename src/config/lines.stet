@@ -4,7 +4,8 @@
 internal fn split(text: Str) -> List<Str> {
   var lines = List<Str>(), rest = text
   while not rest.is_empty() {
-    last_line_at = banner_end(rest) else comment_end(rest) else 0
+    (line, _) = rest.cut('\n')
+    last_line_at = banner_end(line, rest) else comment_end(line, rest) else line.size
     end = last_line_at + rest[last_line_at..].find_or_end('\n')
     lines.push(rest[..end].trim_suffix("\r"))
     rest = rest[end..].trim_prefix("\n")
@@ -16,6 +17,7 @@ internal fn split(text: Str) -> List<Str> {
 // A dump that was captured from a terminal has a prompt at each page, and codes that erase it. Left
 // in, the space before it would join the next interface's lines to the block above.
 internal fn without_pager_prompts(text: Str) -> Text {
+  if not text.contains("More") { return text }
   var cleaned = ""
   for line in text.split_inclusive('\n') { cleaned.add(line[pager_prompt_size(line)..]) }
   cleaned
@@ -37,18 +39,17 @@ fn pager_prompt_size(line: Str) -> Int {
 }
 
 // If the text's first line opens a comment, alone or after a statement, returns where that closes.
-fn comment_end(text: Str) -> Int? {
-  (before, some(_)) = text.cut('\n').0.cut_text("/*") else return none
+fn comment_end(line: Str, text: Str) -> Int? {
+  (before, some(_)) = line.cut_text("/*") else return none
   if before.trim_end().bytes.last() is some(last) and last is not ';' | '{' | '}' { return none }
   if before.count("\"") % 2 == 1 { return none }
   inside = before.size + 2
   inside + try text[inside..].find_bytes("*/")
 }
 
-// If the text begins with a banner, returns a place in its last line. One that's never closed isn't
-// taken for a banner, since it would hide every interface below it.
-fn banner_end(text: Str) -> Int? {
-  (line, _) = text.cut('\n')
+// If the text's first line opens a banner, returns a place in its last line. One that's never
+// closed isn't taken for a banner, since it would hide every interface below it.
+fn banner_end(line: Str, text: Str) -> Int? {
   (heading, opening) = try banner_heading(line)
 
   // An ASA has no delimiters, and repeats the heading on each line.

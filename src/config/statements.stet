@@ -1,43 +1,40 @@
 // Splits a line of Junos's braces into statements. A brace or a semicolon in a comment or in quotes
 // doesn't end one.
 
-// `text` includes any comment beside the statement, and `words` leaves out tags such as
-// `inactive:`.
-internal data Statement { text: Str, words: List<Str>, ending: u8? }
+// `text` includes any comment beside the statement, and `code` doesn't.
+internal data Statement { text: Str, code: Str, ending: u8? }
+
+internal fn Statement.words(self) -> List<Str> {
+  @code.words().filter(word => word is not "inactive:" | "protect:" | "replace:")
+}
 
 const endings = ascii_set("\{};")
+const free_text_starts = ascii_set("\"#/")
 
 // Returns at least one statement, and their texts add up to the line.
 internal fn split(line: Str) -> List<Statement> {
-  code = without_free_text(line)
+  blanked = without_free_text(line)
   var statements = List<Statement>(), start = 0
-  while code[start..].find_in(endings) is some(size) {
+  while blanked[start..].find_in(endings) is some(size) {
     ending_at = start + size
-    is_last = code[ending_at + 1..].trim().is_empty()
+    is_last = blanked[ending_at + 1..].trim().is_empty()
     end = if is_last { line.size } else { ending_at + 1 }
-    words = words_of(line[start..ending_at], code[start..ending_at])
-    statements.push(Statement { text: line[start..end], words, ending: code[ending_at] })
+    code_at = ending_at - blanked[start..ending_at].trim_start().size
+    code = line[code_at..code_at + blanked[code_at..ending_at].trim_end().size]
+    statements.push(Statement { text: line[start..end], code, ending: blanked[ending_at] })
     if is_last { return statements }
     start = end
   }
 
-  statements.push(Statement { text: line[start..], words: [], ending: none })
+  statements.push(Statement { text: line[start..], code: "", ending: none })
   statements
-}
-
-// `code` is the same text with its comments blanked out.
-fn words_of(text: Str, code: [u8]) -> List<Str> {
-  from text
-
-  start = code.size - code.trim_start().size
-  words = text[start..start + code.trim().size].words()
-  words.filter(word => word is not "inactive:" | "protect:" | "replace:")
 }
 
 // Returns the line with a space for each byte of its comments and quoted strings.
 fn without_free_text(line: [u8]) -> List<u8> {
   var code = copy line, at = 0
-  while at < line.size {
+  while line[at..].find_in(free_text_starts) is some(skipped) {
+    at += skipped
     begins_word = at == 0 or code[at - 1].is_space() or endings.has(code[at - 1])
     rest = line[at..]
     size = match rest {

@@ -3,7 +3,7 @@ fn pieces(line: Str) -> List<Text> { split(line).map(statement => "{statement.te
 expect pieces(`e0 { a; } ## b; }`) == [`e0 {`, ` a;`, ` } ## b; }`]
 expect pieces(`/* a; */ b "c\"; {"; /* } */ d`) == [`/* a; */ b "c\"; {";`, ` /* } */ d`]
 expect pieces(`a e0/*; b c#1; d;`) == [`a e0/*;`, ` b c#1;`, ` d;`]
-expect split(`/* é */ protect: inactive: unit 1 /* b */ {`)[0].words == ["unit", "1"]
+expect split(`/* é */ protect: inactive: unit 1 /* b */ {`)[0].words() == ["unit", "1"]
 
 table Piece | text: Str {
   word      | "é"

@@ -54,8 +54,9 @@ pub fn Finder.ids_in(self, text: Str) -> Set<Text> {
   }
 
   hits = @hits(text)
-  occurrences = hits.map(hit => occurrence_of(hit, @ids, text))
+  occurrences = hits.map(hit => occurrence_of(hit, @ids))
   in_order = mentions(text, occurrences).sorted_by(mention => mention.index)
+  check_real(in_order, @ids, text)
   prove every mention in in_order {
     is_real(mention, @ids, text) and is_whole_at(text, @ids[mention.index], mention.start)
   }
@@ -90,14 +91,19 @@ spec fn misses_nothing(hits: [Hit], ids: [Text], text: [u8]) -> Bool {
   }
 }
 
-// The library doesn't prove its overlapping search, so each hit is checked here.
-fn occurrence_of(hit: Hit, ids: [Text], text: [u8]) -> Match {
-  claim result.index == hit.index and result.end == hit.end and is_real(result, ids, text)
+fn occurrence_of(hit: Hit, ids: [Text]) -> Match {
+  Match { start: hit.end - ids[hit.index].size, end: hit.end, index: hit.index }
+}
 
-  id = ids[hit.index]
-  start = hit.end - id.size
-  if text[start..hit.end] != id.bytes { panic("the search reported an ID that isn't there") }
-  Match { start, end: hit.end, index: hit.index }
+// The library doesn't prove its overlapping search, so each hit that counts is checked here.
+fn check_real(occurrences: [Match], ids: [Text], text: [u8]) {
+  claim every occurrence in occurrences { is_real(occurrence, ids, text) }
+
+  for occurrence in occurrences {
+    if text[occurrence.start..occurrence.end] != ids[occurrence.index].bytes {
+      panic("the search reported an ID that isn't there")
+    }
+  }
 }
 
 spec fn is_real(occurrence: Match, ids: [Text], text: [u8]) -> Bool {
