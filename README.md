@@ -29,22 +29,31 @@ It exits with 0 even if there are problems to clean up, with 2 for a wrong comma
 
 ## Input
 - **The inventory** has an ID on each line. With `--column NAME`, it's a CSV table whose first row names the columns.
-- **The folder** has a file for each device, and may have subfolders. It can mix Cisco-style `interface NAME` blocks with Junos, in braces or as `set` commands. A file with no such blocks gets a warning.
+- **The folder** has a file for each device, and may have subfolders. It can mix Cisco-style `interface NAME` blocks with Junos, in braces or as `set` commands. A file with no such blocks, or whose braces don't match, gets a warning.
 - **An ID is found** anywhere in an interface's block, in the same case, if the characters on either side of it aren't letters, digits, dashes or slashes.
 
 [NOTES.md](NOTES.md) has the finer rules.
 
 ## What's proved, and what's tested
-Proved:
-- Given the IDs that were found on each interface, every inventory ID gets exactly one status. It's never found, single, linked or flagged as it's on none, one, two or more interfaces, and the status names just those interfaces.
-- So a link joins exactly two distinct interfaces, and an ID that was found on more than two is in no link.
-- The interfaces with several IDs are just those with two or more, and the four counts add up to the number of IDs.
-- Of the places where the search saw an ID, none counts if it's next to an ASCII letter, digit, dash or slash. One that has other ASCII characters or the block's edge on both sides does count, unless a longer ID counts from the same place, and no prefix of it counts there.
+Proved, for a run that finishes:
+- **The inventory.** A plain list's IDs are just its lines that aren't blank, without the spaces around them.
+- **Finding IDs.** An ID that's found in a block is in the inventory, and isn't next to an ASCII letter, digit, dash or slash there. An ID that has other ASCII characters or the block's edge on both sides is found, unless a longer one is found from the same place, and it never makes a prefix of itself count. That last sentence supposes that the library's search reports every occurrence.
+- **Crediting them.** Every file in the folder's listing is read, unless it's hidden or is the inventory. Each block that its dump is split into becomes an interface of that device, and an interface has just the IDs that are found in its own block.
+- **Statuses.** Every inventory ID gets exactly one. It's never found, single, linked or flagged as it's on none, one, two or more interfaces, and the status names just those interfaces. So a link joins exactly two distinct interfaces, and an ID that was found on more than two is in no link.
+- **The table.** The CSV writer is given the header, then a row for each linked ID with its two ends, and nothing else.
+- **The report.** Every other ID has exactly one problem line, which begins with its status and the ID. So does each interface with two or more IDs, whose line begins with its name. There are no other problem lines, and no name can break a line in two. Each count is beside its own label.
+- **The run.** The table that's passed on to be saved and the report that's printed are those of this inventory and this folder. No file is written but `--out`.
+
+Checked on every run:
+- An ID that the search reports really is in the text, or else the run stops.
+- `--out` isn't the inventory or among the dumps, even by a link. It's proved that this check comes before the save, and the check itself is tested.
 
 Only tested:
-- That the search sees every occurrence of every ID, and how neighbors outside ASCII are treated. Both are compared with a plain search on generated text.
-- Reading the inventory, splitting the dumps into blocks, and writing the table and the report. The dumps in the tests were written by hand or generated, and aren't exports from real devices.
+- Splitting a dump into blocks. Drawn networks are written out in each layout, with comments, banners, annotations and pager prompts, and the whole output is compared with what was put in them. These dumps and the hand-written ones aren't exports from real devices.
+- That the search reports every occurrence of every ID, and how neighbors outside ASCII are treated. Both are compared with a plain search on generated text.
+- Listing the folder, which files count as hidden, decoding their text, reading a CSV inventory, and the warnings.
+- The table's quoting, the lining up of the counts, and the rest of each problem line: the interfaces after an ID, or the IDs after an interface.
 - That the table is saved whole or not at all, even if the power fails.
 - A network of 900 devices, 90,000 interfaces and 20,000 IDs, whose whole output is checked. It takes under a second.
 
-Checked on every run: the table isn't saved over the inventory or among the dumps, and no other file can be changed.
+To list the claims, run `stet prove src/main.stet --list-claims`. Without the file name, those in the folders that have an entry in package.stet are marked "no program uses it". That mark comes from the entries and takes nothing from the proofs: the program does call that code, and `stet prove` fails if one of its claims is false.
