@@ -19,6 +19,12 @@ test "an ID and a longer one that begins with it are told apart" {
   expect found(["AB-12", longer], "{longer}, AB-12") == ["AB-12", longer]
 }
 
+test "an ID isn't found further on in a longer one that begins with it" {
+  longer = each("101.101", "101 T1 101", "101.101.T1")
+  expect found(["101", longer], "to {longer}") == [longer]
+  expect found(["101", longer], "to {longer}, 101") == ["101", longer]
+}
+
 // A prefix of an ID isn't that ID, and nor is the ID in another case.
 expect found(["AB-123"], "AB-12").is_empty()
 expect found(["AB-123"], "ab-123").is_empty()
