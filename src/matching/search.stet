@@ -31,23 +31,28 @@ pub fn Finder.ids_in(self, text: Str) -> Set<Text> {
 
   // That the library's search misses nothing is only tested, so the rest suppose it.
   claim if @hits(text) returns seen and misses_nothing(seen, @ids, text) {
-    // An ID with ASCII boundaries is found, unless a longer one begins at the same place.
+    // An ID with ASCII boundaries is found, unless it's inside a longer one that begins with it.
     every id in @ids {
       every start in 0..=text.size {
         if is_clear_at(text, id, start) {
-          result.has(id)
-            or any longer in result { longer.size > id.size and is_whole_at(text, longer, start) }
+          result.has(id) or any longer in result {
+            any at in 0..=start {
+              is_whole_at(text, longer, at) and is_prefix_inside(id, start, longer, at)
+            }
+          }
         }
       }
     }
   }
 
   claim if @hits(text) returns seen and misses_nothing(seen, @ids, text) {
-    // No ID is found just because it's a prefix of a longer one that's there.
+    // No ID is found just because it's somewhere inside a longer one that begins with it.
     every id in result {
       any start in 0..=text.size {
         is_whole_at(text, id, start) and every other in @ids {
-          if is_clear_at(text, other, start) { other.size <= id.size }
+          every at in 0..=start {
+            if is_clear_at(text, other, at) { not is_prefix_inside(id, start, other, at) }
+          }
         }
       }
     }
@@ -124,6 +129,14 @@ spec fn is_clear_at(text: [u8], id: [u8], start: Int) -> Bool {
   appears_at(text, id, start)
     and is_boundary(text, start - 1)
     and is_boundary(text, start + id.size)
+}
+
+// Whether the ID at `start` lies within the longer one at `at`, and is a prefix of that one.
+spec fn is_prefix_inside(id: [u8], start: Int, longer: [u8], at: Int) -> Bool {
+  id.size < longer.size
+    and appears_at(longer, id, 0)
+    and at <= start
+    and start + id.size <= at + longer.size
 }
 
 // Picks the occurrences that count: of those that stand alone, the longest at each place.

@@ -68,7 +68,37 @@ fn is_alone_at(id: [Symbol], text: [Symbol], start: Int) -> Bool {
     and (end == text.size or text[end].is_boundary)
 }
 
-test "finds what trying every ID at every place finds" (ids: List<Id>, pieces: List<Piece>) {
+fn is_in_own_extension(id: [Symbol], ids: [List<Symbol>], text: [Symbol], start: Int) -> Bool {
+  for longer in ids.filter(other => other.size > id.size and other[..id.size] == id) {
+    for offset in 0..=min(longer.size - id.size, start) {
+      if is_alone_at(longer, text, start - offset) { return true }
+    }
+  }
+
+  false
+}
+
+// An ID that's two earlier ones with a symbol between them, so that it has others inside it.
+data Compound { first: u8, between: Symbol, second: u8 }
+
+fn with_compounds(simple: [Id], compounds: [Compound]) -> List<List<Symbol>> {
+  if simple.is_empty() { return [] }
+  var ids = List<List<Symbol>>()
+  for id in simple { ids.push(id) }
+  for compound in compounds.first_items(4) {
+    (first, second) = (Int(compound.first) % ids.size, Int(compound.second) % ids.size)
+    ids.push(ids[first] + [compound.between] + ids[second])
+  }
+
+  ids
+}
+
+test "finds what trying every ID at every place finds" (
+  simple: List<Id>,
+  compounds: List<Compound>,
+  pieces: List<Piece>,
+) {
+  ids = with_compounds(simple, compounds)
   var text = List<Symbol>()
   for piece in pieces {
     match piece {
@@ -80,8 +110,11 @@ test "finds what trying every ID at every place finds" (ids: List<Id>, pieces: L
 
   var expected = Set<Text>()
   for start in 0..text.size {
-    here = ids.filter(id => is_alone_at(id, text, start))
-    if here.max_by(id => id.size) is some(id) { expected.add(spelled(id)) }
+    for id in ids {
+      if is_alone_at(id, text, start) and not is_in_own_extension(id, ids, text, start) {
+        expected.add(spelled(id))
+      }
+    }
   }
 
   expect found(ids.map(id => spelled(id)), spelled(text)) == expected.keys().sorted()
