@@ -1,7 +1,7 @@
 # Notes
 
 ## Open questions
-- **Should a dot, a space or an underscore end an ID that goes on?** SPEC.md says that only letters, digits, dashes and slashes join on to an ID, and also that an ID never matches inside a longer ID of which it is a prefix. With `AB-1` and `AB-1.2` both in the inventory, the first rule alone would find both in the text `AB-1.2`. We keep both rules: where two inventory IDs are found starting at the same place, only the longer counts. If `AB-1.2` isn't in the inventory, that text does mention `AB-1`.
+- **Should a dot, a space or an underscore end an ID that goes on?** SPEC.md says that only letters, digits, dashes and slashes join on to an ID, and also that an ID never matches inside a longer ID of which it is a prefix. With `AB-1` and `AB-1.2` both in the inventory, the first rule alone would find both in the text `AB-1.2`. We keep both rules: where an inventory ID is found, no prefix of it counts anywhere inside it, so `101.101` doesn't mention `101` either. But the text `AB-1.2` does mention `AB-1` if `AB-1.2` isn't in the inventory, and so does `AB-1.2-old`, where the longer ID isn't found.
 - **Should an ID match at the end or in the middle of a longer one?** SPEC.md only rules out prefixes. So with `77` and `AB.77` both in the inventory, the text `AB.77` mentions both, and its interface is reported as having several IDs.
 - **Does case matter?** SPEC.md doesn't say. We match exactly, so `ab-1` isn't `AB-1`.
 - **Is a subinterface an interface of its own?** We say that it is, and that a link's ends can be on one device. So a port and its subinterface that both carry an ID count as two interfaces, and are linked if no other has it.

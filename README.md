@@ -37,7 +37,7 @@ It exits with 0 even if there are problems to clean up, with 2 for a wrong comma
 ## What's proved, and what's tested
 Proved, for a run that finishes:
 - **The inventory.** A plain list's IDs are just its lines that aren't blank, without the spaces around them.
-- **Finding IDs.** An ID that's found in a block is in the inventory, and is somewhere in that block with no ASCII letter, digit, dash or slash next to it. An ID that has other ASCII characters or the block's edge on both sides is found, unless a longer one is found from the same place, and it never makes a prefix of itself count. That last sentence supposes that the library's search reports every occurrence.
+- **Finding IDs.** An ID that's found in a block is in the inventory, and is somewhere in that block with no ASCII letter, digit, dash or slash next to it. An ID that has other ASCII characters or the block's edge on both sides is found, unless it's inside a longer one that's found and begins with it, and no prefix of it counts anywhere inside it. That last sentence supposes that the library's search reports every occurrence.
 - **Crediting them.** Every regular file in the folder's listing is read, unless it's hidden or is the inventory. Each block that its dump is split into becomes an interface of that device, and an interface has just the IDs that are found in its own block.
 - **Statuses.** Every inventory ID gets exactly one. It's never found, single, linked or flagged as it's on none, one, two or more interfaces, and the status names just those interfaces. So a link joins exactly two distinct interfaces, and an ID that was found on more than two is in no link.
 - **The table.** The CSV writer is given the header, then a row for each linked ID with its two ends, and nothing else.

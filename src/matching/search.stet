@@ -1,6 +1,8 @@
 // Finds the inventory's circuit IDs in a text, all of them in one pass.
 pub module
 
+part search_lemmas
+
 import unicode
 import extra/multi_search { Match }
 
@@ -49,28 +51,51 @@ pub fn Finder.ids_in(self, text: Str) -> Set<Text> {
     // No ID is found just because it's somewhere inside a longer one that begins with it.
     every id in result {
       any start in 0..=text.size {
-        is_whole_at(text, id, start) and every other in @ids {
-          every at in 0..=start {
-            if is_clear_at(text, other, at) { not is_prefix_inside(id, start, other, at) }
-          }
-        }
+        is_whole_at(text, id, start) and is_inside_no_longer_id(text, id, start, @ids)
       }
     }
   }
 
   hits = @hits(text)
   occurrences = hits.map(hit => occurrence_of(hit, @ids))
+
+  // allow(slow-guard): it's one more pass over the hits.
   in_order = mentions(text, occurrences).sorted_by(mention => mention.index)
   check_real(in_order, @ids, text)
   prove every mention in in_order {
     is_real(mention, @ids, text) and is_whole_at(text, @ids[mention.index], mention.start)
   }
 
+  prove every index, id in @ids {
+    every start in 0..=text.size {
+      if misses_nothing(hits, @ids, text) and is_clear_at(text, id, start) {
+        is_accounted_for(text, @ids, in_order, id, start)
+      }
+    }
+  } by {
+    if misses_nothing(hits, @ids, text) and is_clear_at(text, id, start) {
+      prove any occurrence in occurrences {
+        occurrence.start == start
+          and occurrence.index == index
+          and is_real(occurrence, @ids, text)
+          and is_set_off(text, occurrence)
+      }
+
+      prove every occurrence in occurrences {
+        every mention in in_order {
+          agrees_with_ids(text, @ids, mention, occurrence)
+            and agrees_with_ids(text, @ids, occurrence, mention)
+        }
+      } by {
+        covering_agrees_with_ids(text, @ids, mention, occurrence)
+        covering_agrees_with_ids(text, @ids, occurrence, mention)
+      }
+    }
+  }
+
   prove if misses_nothing(hits, @ids, text) {
     every mention in in_order {
-      every other in @ids {
-        if is_clear_at(text, other, mention.start) { other.size <= @ids[mention.index].size }
-      }
+      is_inside_no_longer_id(text, @ids[mention.index], mention.start, @ids)
     }
   }
 
@@ -139,35 +164,106 @@ spec fn is_prefix_inside(id: [u8], start: Int, longer: [u8], at: Int) -> Bool {
     and start + id.size <= at + longer.size
 }
 
-// Picks the occurrences that count: of those that stand alone, the longest at each place.
+spec fn is_inside_no_longer_id(text: [u8], id: [u8], start: Int, ids: [Text]) -> Bool {
+  every other in ids {
+    every at in 0..=start {
+      if is_clear_at(text, other, at) { not is_prefix_inside(id, start, other, at) }
+    }
+  }
+}
+
+// Picks the occurrences that count: those that stand alone, and aren't covered by a longer one.
 fn mentions(text: Str, occurrences: [Match]) -> List<Match> {
+  require every occurrence in occurrences { 0 <= occurrence.start < occurrence.end <= text.size }
+
   // AB-12 is never read out of AB-123, AB-12/4 or XAB-12.
   claim every mention in result { occurrences.has(mention) and not is_joined(text, mention) }
 
-  // Where an ID has ASCII boundaries, it's found or a longer one is, and never a prefix of it.
+  // Where an ID has ASCII boundaries, it's found or one that covers it is.
   claim every occurrence in occurrences {
     if is_set_off(text, occurrence) {
-      result.any(mention => mention.start == occurrence.start) and every mention in result {
-        if mention.start == occurrence.start { mention.end >= occurrence.end }
+      any mention in result { covers(text, mention, occurrence) }
+    }
+  }
+
+  // Nothing shorter that it covers is found.
+  claim every occurrence in occurrences {
+    every mention in result {
+      if is_set_off(text, occurrence) and covers(text, occurrence, mention) {
+        size_of(occurrence) <= size_of(mention)
       }
     }
   }
 
-  var longest = Map<Int, Match>()
-  for at, occurrence in occurrences {
-    invariant every start, best in longest { best.start == start }
-    invariant every seen in occurrences[..at] {
-      if is_set_off(text, seen) {
-        longest.get(seen.start) is some(best) and best.end >= seen.end
+  longest_first = occurrences.sorted_by(occurrence => -size_of(occurrence))
+  max_size = size_of(longest_first.first() else return [])
+  var by_start = Map<Int, Match>()
+  for at, occurrence in longest_first {
+    invariant every start, kept in by_start {
+      kept.start == start and occurrences.has(kept) and not is_joined(text, kept)
+    }
+
+    invariant every _, kept in by_start {
+      size_of(kept) <= max_size
+        and every later in longest_first[at..] { size_of(later) <= size_of(kept) }
+    }
+
+    invariant every seen in longest_first[..at] {
+      if is_set_off(text, seen) { has_cover(text, by_start, seen) }
+    }
+
+    invariant every _, kept in by_start {
+      every other in longest_first {
+        if is_set_off(text, other) and covers(text, other, kept) { size_of(other) <= size_of(kept) }
       }
     }
 
-    if not stands_alone(text, occurrence) { continue }
-    if longest.get(occurrence.start) is some(best) and best.end >= occurrence.end { continue }
-    longest[occurrence.start] = occurrence
+    if stands_alone(text, occurrence) and not is_covered(text, by_start, max_size, occurrence) {
+      prove every other in longest_first[..at] {
+        if is_set_off(text, other) { not covers(text, other, occurrence) }
+      } by {
+        cover_is_inherited(text, by_start, other, occurrence)
+      }
+
+      prove not by_start.has(occurrence.start)
+      by_start[occurrence.start] = occurrence
+    }
   }
 
-  longest.values()
+  by_start.values()
+}
+
+spec fn has_cover(text: [u8], by_start: Map<Int, Match>, inner: Match) -> Bool {
+  any _, outer in by_start { covers(text, outer, inner) }
+}
+
+// A cover can't begin further back than the longest occurrence would reach.
+fn is_covered(text: [u8], by_start: Map<Int, Match>, max_size: Int, inner: Match) -> Bool {
+  proved require every start, outer in by_start {
+    outer.start == start and outer.end - outer.start <= max_size
+  }
+
+  claim result == has_cover(text, by_start, inner)
+
+  any start in inner.end - max_size..=inner.start {
+    by_start.get(start) is some(outer) and is_covering(text, outer, inner)
+  }
+}
+
+fn size_of(occurrence: Match) -> Int { occurrence.end - occurrence.start }
+
+// One occurrence covers another that lies within it, and that it begins with.
+spec fn covers(text: [u8], outer: Match, inner: Match) -> Bool {
+  0 <= outer.start <= inner.start <= inner.end <= outer.end <= text.size
+    and every k in 0..inner.end - inner.start { text[outer.start + k] == text[inner.start + k] }
+}
+
+fn is_covering(text: [u8], outer: Match, inner: Match) -> Bool {
+  claim result == covers(text, outer, inner)
+
+  outer.start <= inner.start
+    and inner.end <= outer.end
+    and text[outer.start..outer.end].starts_with(text[inner.start..inner.end])
 }
 
 // The claims speak of ASCII neighbors. Other characters are left to Unicode's tables.
