@@ -17,6 +17,25 @@ test "each interface gets the IDs that were put on it, and no others" (device: D
   }
 }
 
+fn search_dump(text: Str) -> Findings {
+  Fs.files["configs/r1"] = copy text.bytes
+  search_folder("configs", "ids", Finder(Set.of(every_id)))
+}
+
+test "a highlighted prompt, or an ASA's, hides nothing" {
+  prompt = each("\u{1b}[7m--More--\u{1b}[m\r\u{1b}[K", "<--- More --->\r              \r")
+  findings = search_dump("interface e0\n{prompt} description AB-1\n{prompt}interface e1\n a AB-2")
+  expect findings.mentions.map((interface, ids) => (interface.name, ids.keys()))
+    == [("e0", ["AB-1"]), ("e1", ["AB-2"])]
+  expect findings.warnings.is_empty()
+}
+
+test "a prompt whose erasing codes weren't captured gets a warning" {
+  prompt = each(" --More-- ", "  ---- More ----", "<--- More --->")
+  expect search_dump("interface e0\n{prompt}        interface e1\n description AB-1").warnings
+    == ["r1 has a pager's prompt that isn't erased, so an ID may go to the wrong interface"]
+}
+
 test "a dump that can't be read fails the search" {
   Fs.files["configs/r1"] = copy "interface e0\n description AB-1\n".bytes
   file_details.chmod("configs/r1", 0)
