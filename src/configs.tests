@@ -1,6 +1,6 @@
 import file_details
 import system { FakeDisk }
-import ./network { Device, Layout, spelled }
+import ./network { Device, Layout, Prompt, spelled }
 
 with Fs, Disk, FileInfo, FileControl = FakeDisk.new()
 
@@ -30,10 +30,29 @@ test "a highlighted prompt, or an ASA's, hides nothing" {
   expect findings.warnings.is_empty()
 }
 
+const unerased_warning =
+  "r1 has a pager's prompt that isn't erased, so an ID may go to the wrong interface"
+
 test "a prompt whose erasing codes weren't captured gets a warning" {
   prompt = each(" --More-- ", "  ---- More ----", "<--- More --->")
   expect search_dump("interface e0\n{prompt}        interface e1\n description AB-1").warnings
-    == ["r1 has a pager's prompt that isn't erased, so an ID may go to the wrong interface"]
+    == [unerased_warning]
+}
+
+test "a prompt that isn't erased changes nothing, or else gets a warning" (
+  device: Device,
+  layout: Layout,
+  prompt: Prompt,
+  padding: u8,
+) {
+  text = Device { ..device, pager: none }.dump(layout)
+  whole = search_dump(text)
+  for at in 0..text.lines().size {
+    var lines = text.lines().map(line => "{line}")
+    lines[at] = "{prompt.text}{" ".repeat(Int(padding) % 16)}{lines[at]}"
+    paged = search_dump(lines.join("\n"))
+    expect paged.mentions == whole.mentions or paged.warnings.has(unerased_warning)
+  }
 }
 
 test "a dump that can't be read fails the search" {

@@ -24,10 +24,25 @@ data Interface { above: Asides, is_unit: Bool, annotation: Id?, settings: Settin
 type Interfaces = List<Interface> where it.size <= 5
 
 // What a terminal's pager leaves at the start of a line, at each page.
-table Pager    | prompt: Str {
-  backspaces   | " --More-- \u{8}\u{8}\u{8}   \u{8}\u{8}\u{8}"
-  returns      | " --More-- \r          \r"
-  escape_codes | "  ---- More ----\u{1b}[42D      \u{1b}[42D"
+data Pager { prompt: Prompt, is_highlighted: Bool, eraser: Eraser }
+
+pub table Prompt | text: Str {
+  cisco          | " --More-- "
+  nexus          | "--More--"
+  asa            | "<--- More --->"
+  huawei         | "  ---- More ----"
+}
+
+table Eraser    | codes: Str {
+  backspaces    | "\u{8}\u{8}\u{8}   \u{8}\u{8}\u{8}"
+  returns       | "\r          \r"
+  cursor_moves  | "\u{1b}[42D      \u{1b}[42D"
+  line_clearing | "\r\u{1b}[K"
+}
+
+fn Pager.leftover(self) -> Text {
+  (on, off) = if @is_highlighted { ("\u{1b}[7m", "\u{1b}[27m") } else { ("", "") }
+  "{on}{@prompt.text}{off}{@eraser.codes}"
 }
 
 // In a remarked dump, each brace of the interfaces has a tag or a comment beside it.
@@ -78,7 +93,7 @@ pub fn Device.dump(self, layout: Layout) -> Text {
 
   var paged = List<Text>()
   for at, line in lines.join("\n").lines() {
-    paged.push(if @pager is some(pager) and at % 3 == 2 { pager.prompt + line } else { line })
+    paged.push(if @pager is some(pager) and at % 3 == 2 { pager.leftover() + line } else { line })
   }
 
   paged.join(if @has_crlf { "\r\n" } else { "\n" })
