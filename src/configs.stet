@@ -62,6 +62,12 @@ pub fn search_folder(folder: Path, inventory: Path, finder: Finder) -> Findings 
       warnings.push("{device} has braces that don't match, so some interfaces may be missed")
     }
 
+    if parsed.has_unerased_prompt {
+      warnings.push(
+        "{device} has a pager's prompt that isn't erased, so an ID may go to the wrong interface"
+      )
+    }
+
     credit(edit mentions, device, parsed.blocks, finder)
 
     // This may be a second copy of one device, or just a name such as Router that nobody changed.

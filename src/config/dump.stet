@@ -3,19 +3,30 @@ pub module
 
 import ./indented
 import ./junos
-import ./lines { split, without_pager_prompts }
+import ./lines { split }
+import ./pager
 
 // `blocks` has each interface's lines by its name, in the dump's order. An interface that's
 // declared twice is still one interface, so that it can't be linked to itself.
-pub data Dump { blocks: Map<Text, Text>, hostname: Text?, has_unmatched_braces: Bool }
+pub data Dump {
+  blocks: Map<Text, Text>,
+  hostname: Text?,
+  has_unmatched_braces: Bool,
+  has_unerased_prompt: Bool,
+}
 
 pub fn parse(text: Str) -> Dump {
-  cleaned = without_pager_prompts(text)
+  cleaned = pager.without_prompts(text)
   lines = split(cleaned)
   var blocks = Map<Text, Text>()
   indented.each_interface_line(lines, (name, line) => add_line(edit blocks, name, line))
   braces_match = junos.each_interface_line(lines, (name, line) => add_line(edit blocks, name, line))
-  Dump { blocks, hostname: hostname_in(lines), has_unmatched_braces: not braces_match }
+  Dump {
+    blocks,
+    hostname: hostname_in(lines),
+    has_unmatched_braces: not braces_match,
+    has_unerased_prompt: pager.has_prompt(cleaned),
+  }
 }
 
 // Returns the first name that the device gives itself.

@@ -14,30 +14,6 @@ internal fn split(text: Str) -> List<Str> {
   lines
 }
 
-// A dump that was captured from a terminal has a prompt at each page, and codes that erase it. Left
-// in, the space before it would join the next interface's lines to the block above.
-internal fn without_pager_prompts(text: Str) -> Text {
-  if not text.contains("More") { return text }
-  var cleaned = ""
-  for line in text.split_inclusive('\n') { cleaned.add(line[pager_prompt_size(line)..]) }
-  cleaned
-}
-
-fn pager_prompt_size(line: Str) -> Int {
-  prompt = line.trim()
-  if prompt is "--More--" | "---- More ----" { return line.size }
-  if prompt.starts_with("--More--") and line.find_last('\u{8}') is some(at) { return at + 1 }
-
-  // Huawei moves the cursor back with an escape code, such as ESC [ 42 D.
-  if prompt.starts_with("---- More ----")
-      and line.cut_last('\u{1b}') is (_, some(code))
-      and code.cut('D') is (_, some(rest)) {
-    return line.size - rest.size
-  }
-
-  0
-}
-
 // If the text's first line opens a comment, alone or after a statement, returns where that closes.
 fn comment_end(line: Str, text: Str) -> Int? {
   (before, some(_)) = line.cut_text("/*") else return none
