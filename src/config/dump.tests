@@ -139,6 +139,18 @@ test "a comment beside a brace doesn't hide it, and a brace in a comment isn't o
   expect blocks_of(text.join("")) == [("e0", text[1..4].join("")), ("e1", text[4..6].join(""))]
 }
 
+test "Cisco has no /* comments */, so their marks join no blocks" {
+  first = each(" description core; /* old", "! to do; /* later", " /* old")
+  expect blocks_of("interface e0\n{first}\n a\ninterface e1\n b\n!\ncron-entry */5 AB-1")
+    == [("e0", "interface e0\n{first}\n a\n"), ("e1", "interface e1\n b\n")]
+}
+
+test "a comment opens after a string or another comment, and not inside one" {
+  first = each("# a; /* b", "a \"/*\"; /* b\n}\n*/", "/* a */ b; /* c\n}\n*/")
+  expect blocks_of("interfaces \{\n e0 \{\n  {first}\n }\n /* AB-1 */\n e1;\n}")
+    == [("e0", " e0 \{\n  {first}\n }\n"), ("e1", " /* AB-1 */\n e1;\n")]
+}
+
 test "an annotation belongs to the statement below it" {
   text = [
     `interfaces {`,
