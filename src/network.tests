@@ -9,11 +9,44 @@ pub fn spelled(id: Id) -> Text { "AB-{id}" }
 pub type Layout = indented | flat | braces | set_commands
 
 // A line of an interface's block.
-type Setting = description(Id) | near_miss(Id) | nested(Id) | comment(Id) | plain | blank
+type Setting =
+  | description(Id)
+  | near_miss(Id)
+  | nested(Id)
+  | comment(Id)
+  | remark(FreeText)
+  | plain
+  | blank
 
 // What a dump has outside its interfaces. An ID in one of these is on no interface.
-type Aside = separator | comment(Id) | global(Id) | section(Id) | banner(Delimiter, Id)
+type Aside =
+  | separator
+  | comment(Id)
+  | remark(FreeText)
+  | global(Id)
+  | section(Id)
+  | banner(Delimiter, Id)
+
 type Delimiter = caret_c | control_c | hash | bang | quote | huawei | eof | asa
+
+// What someone might type in a description or a comment, with the marks that mean something
+// elsewhere.
+type FreeText = List<Mark> where it.size <= 4
+
+table Mark  | text: Str {
+  word      | "a"
+  semicolon | ";"
+  opening   | `{`
+  closing   | `}`
+  quote     | `"`
+  hash      | "#"
+  comment   | "/*"
+  uncomment | "*/"
+}
+
+fn typed(marks: FreeText) -> Text { marks.map(mark => mark.text).join(" ") }
+
+fn quoted(text: Str) -> Text { "\"{text.replace(`"`, `\"`)}\"" }
 
 type Settings = List<Setting> where it.size <= 4
 type Asides = List<Aside> where it.size <= 3
@@ -70,7 +103,7 @@ fn Interface.all_settings(self) -> List<Setting> {
 fn Interface.ids(self) -> List<Id> {
   @all_settings().filter_map(setting => match setting {
     :description(id) | :nested(id) | :comment(id) => some(id)
-    :near_miss(_) | :plain | :blank => none
+    :near_miss(_) | :remark(_) | :plain | :blank => none
   })
 }
 
@@ -118,6 +151,7 @@ fn cisco_setting(setting: Setting, indent: Str) -> Text {
     :near_miss(id) => "{indent}description {spelled(id)}/2 x{spelled(id)}"
     :nested(id) => "{indent}service instance 1\n{indent}{indent}description {spelled(id)}"
     :comment(id) => "! moved to {spelled(id)}\n{indent}no shutdown"
+    :remark(marks) => "{indent}description {typed(marks)}"
     :plain => "{indent}mtu 9000"
     :blank => ""
   }
@@ -127,6 +161,7 @@ fn cisco_aside(aside: Aside) -> Text {
   match aside {
     :separator => "!"
     :comment(id) => "! was {spelled(id)}"
+    :remark(marks) => "! note {typed(marks)}"
     :global(id) => "snmp-server location {spelled(id)}"
     :section(id) => "router ospf 1\n interface ge-0/0/0\n  description {spelled(id)}"
     :banner(delimiter, id) => cisco_banner(delimiter, lookalikes(id))
@@ -199,6 +234,7 @@ fn brace_setting(setting: Setting, is_unit: Bool) -> Text {
     :near_miss(id) => "description \"{spelled(id)}/2 x{spelled(id)}\";"
     :nested(id) => "{inner_section(is_unit)} \{\n          description {spelled(id)};\n        }"
     :comment(id) => "# moved to {spelled(id)} \{"
+    :remark(marks) => "description {quoted(typed(marks))}; /* a\n}\n*/ # {typed(marks)}"
     :plain => "mtu 9000;"
     :blank => ""
   }
@@ -212,6 +248,7 @@ fn brace_aside(aside: Aside) -> Text {
   match aside {
     :separator => ""
     :comment(id) => "/* Was:\n{lookalikes(id)}\n*/"
+    :remark(marks) => "# {typed(marks)}"
     :global(id) => "version {spelled(id)};"
     :banner(_, id) => "system \{\n login \{\n  message \"{lookalikes(id)}\";\n }\n}"
     :section(id) =>
@@ -230,6 +267,7 @@ fn Device.set_lines(self) -> List<Text> {
       :near_miss(id) => "{path} description \"{spelled(id)}/2 x{spelled(id)}\""
       :nested(id) => "{path} {inner_section(@is_unit(at))} description {spelled(id)}"
       :comment(id) => "{path} enable # moved to {spelled(id)}"
+      :remark(marks) => "{path} description {quoted(typed(marks))}"
       :plain => "{path} mtu 9000"
       :blank => ""
     })
@@ -242,6 +280,7 @@ fn set_aside(aside: Aside) -> Text {
   match aside {
     :separator => ""
     :comment(id) => "# set interfaces ge-0/0/0 description {spelled(id)}"
+    :remark(marks) => "# {typed(marks)}"
     :global(id) => "set snmp location {spelled(id)}"
     :banner(_, id) => "set system login message \"{lookalikes(id)}\""
     :section(id) => "set groups all interfaces ge-0/0/0 description {spelled(id)}"
