@@ -61,11 +61,7 @@ internal fn each_interface_line(lines: [Str], add: fn(Str, Str)) -> Bool {
 }
 
 // Other sections have an `interfaces` of their own, which is indented.
-fn opens_interfaces(line: Str) -> Bool {
-  if not line.contains("interfaces") or line[0].is_space() { return false }
-  first = statements.split(line)[0]
-  first.words() is ["interfaces"] and first.ending == '{'
-}
+fn opens_interfaces(line: Str) -> Bool { statements.top_section(line) == "interfaces" }
 
 // Returns the interface that a path such as `interfaces ge-0/0/0 unit 10 description …` is inside.
 fn interface_at(path: [Str]) -> Text? {

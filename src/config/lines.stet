@@ -1,11 +1,17 @@
 // Splits a dump into lines. A banner or a /* comment */ counts as one line however many it runs
 // over, so that nothing in it is taken for a setting.
 
+import ./statements
+
+// What the lines so far show a dump to be. Only Junos has /* comments */.
+type Dialect = unknown | cisco | junos
+
 internal fn split(text: Str) -> List<Str> {
-  var lines = List<Str>(), rest = text
+  var lines = List<Str>(), rest = text, dialect = Dialect.unknown
   while not rest.is_empty() {
     (line, _) = rest.cut('\n')
-    last_line_at = banner_end(line, rest) else comment_end(line, rest) else line.size
+    dialect = dialect.after(line)
+    last_line_at = banner_end(line, rest) else comment_end(line, rest, dialect) else line.size
     end = last_line_at + rest[last_line_at..].find_or_end('\n')
     lines.push(rest[..end].trim_suffix("\r"))
     rest = rest[end..].trim_prefix("\n")
@@ -14,13 +20,29 @@ internal fn split(text: Str) -> List<Str> {
   lines
 }
 
-// If the text's first line opens a comment, alone or after a statement, returns where that closes.
-fn comment_end(line: Str, text: Str) -> Int? {
-  (before, some(_)) = line.cut_text("/*") else return none
-  if before.trim_end().bytes.last() is some(last) and last is not ';' | '{' | '}' { return none }
-  if before.count("\"") % 2 == 1 { return none }
-  inside = before.size + 2
-  inside + try text[inside..].find_bytes("*/")
+fn Dialect.after(self, line: Str) -> Dialect {
+  if line.starts_with("interface ") { return :cisco }
+  if self is :unknown and statements.top_section(line) is not none { :junos } else { self }
+}
+
+// If the text's first line opens a comment, returns where that closes, or where the last one does
+// if each is followed by another.
+fn comment_end(line: Str, text: Str, dialect: Dialect) -> Int? {
+  may_open = match dialect {
+    :unknown => line.starts_with("/*")
+    :cisco => false
+    :junos => line.contains("/*")
+  }
+
+  if not may_open { return none }
+  var at = 0, end = line.size
+  while statements.leaves_comment_open(text[at..end])
+      and text[end..].find_bytes("*/") is some(size) {
+    at = end + size + 2
+    end = at + text[at..].find_or_end('\n')
+  }
+
+  end
 }
 
 // If the text's first line opens a banner, returns a place in its last line. One that's never

@@ -30,12 +30,35 @@ internal fn split(line: Str) -> List<Statement> {
   statements
 }
 
+// If the line opens a section at the top level, as `system {` does, returns its name.
+internal fn top_section(line: Str) -> Text? {
+  if not line.has('{') or line[0].is_space() or line[0] == '!' { return none }
+  first = split(line)[0]
+  if first.ending == '{' and first.words() is [name] { name } else { none }
+}
+
+internal fn leaves_comment_open(line: Str) -> Bool {
+  var is_open = false
+  each_free_text(line, (start, end) => {
+    is_open = line[start..end].strip_prefix("/*") is some(inside) and not inside.ends_with("*/")
+  })
+
+  is_open
+}
+
 // Returns the line with a space for each byte of its comments and quoted strings.
 fn without_free_text(line: [u8]) -> List<u8> {
-  var code = copy line, at = 0
+  var code = copy line
+  each_free_text(line, (start, end) => code[start..end].fill(' '))
+  code
+}
+
+// Calls `visit(start, end)` for each comment and quoted string.
+fn each_free_text(line: [u8], visit: fn(Int, Int)) {
+  var at = 0, last_end = 0
   while line[at..].find_in(free_text_starts) is some(skipped) {
     at += skipped
-    begins_word = at == 0 or code[at - 1].is_space() or endings.has(code[at - 1])
+    begins_word = at == last_end or line[at - 1].is_space() or endings.has(line[at - 1])
     rest = line[at..]
     size = match rest {
       ['"', ..] => quoted_size(rest)
@@ -44,11 +67,13 @@ fn without_free_text(line: [u8]) -> List<u8> {
       else => 0
     }
 
-    for edit byte in code[at..at + size] { byte = ' ' }
+    if size > 0 {
+      last_end = at + size
+      visit(at, last_end)
+    }
+
     at += max(size, 1)
   }
-
-  code
 }
 
 fn quoted_size(text: [u8]) -> Int {
