@@ -62,6 +62,17 @@ test "a line in a banner declares no interface" {
   expect blocks_of("{banner}\ninterface e0\n a\n{banner}") == [("e0", "interface e0\n a\n")]
 }
 
+test "an escaped quote doesn't close a quoted banner" {
+  heading = each("banner motd", "set system login message")
+  first = each(`Say \"hi\"`, `Say \"hi\" first`)
+  expect names_in("{heading} \"{first}\ninterface changes need a ticket\n\"\ninterface e0")
+    == ["e0"]
+}
+
+test "Huawei's banners have no escapes" {
+  expect names_in(" header shell information \"\ninterface e9 /\\\"\ninterface e0") == ["e0"]
+}
+
 test "a banner that's closed on its own line, or never, hides nothing" {
   banner = each(
     "banner motd #Keep out#",
