@@ -25,7 +25,7 @@ type Aside =
   | remark(FreeText)
   | global(Id)
   | section(Id)
-  | banner(Delimiter, Id)
+  | banner(Delimiter, FreeText, Id)
 
 type Delimiter = caret_c | control_c | hash | bang | quote | huawei | eof | asa
 
@@ -164,7 +164,7 @@ fn cisco_aside(aside: Aside) -> Text {
     :remark(marks) => "! note {typed(marks)}"
     :global(id) => "snmp-server location {spelled(id)}"
     :section(id) => "router ospf 1\n interface ge-0/0/0\n  description {spelled(id)}"
-    :banner(delimiter, id) => cisco_banner(delimiter, lookalikes(id))
+    :banner(delimiter, marks, id) => cisco_banner(delimiter, banner_text(marks, id))
   }
 }
 
@@ -182,13 +182,15 @@ fn lookalikes(id: Id) -> Text {
   ].join("\n")
 }
 
+fn banner_text(marks: FreeText, id: Id) -> Text { "a {typed(marks)}\n{lookalikes(id)}" }
+
 fn cisco_banner(delimiter: Delimiter, text: Str) -> Text {
   match delimiter {
     :caret_c => "banner motd ^CC\n^_^\n{text}\n^C"
     :control_c => "banner login \u{3}Keep out\n{text}\u{3}"
-    :hash => "banner exec #\n{text}\n#"
+    :hash => "banner exec #\n{text.replace("#", "")}\n#"
     :bang => "banner motd !\n{text}\n!"
-    :quote => "banner motd \"Keep out\n{text}\""
+    :quote => "banner motd {quoted("Keep out\n{text}")}"
     :huawei => "#\n header shell information %\n{text}\n%"
     :eof => "banner login\n{text}\nEOF"
     // A setting follows, since a second `banner motd` would be the same text as one more line.
@@ -250,7 +252,8 @@ fn brace_aside(aside: Aside) -> Text {
     :comment(id) => "/* Was:\n{lookalikes(id)}\n*/"
     :remark(marks) => "# {typed(marks)}"
     :global(id) => "version {spelled(id)};"
-    :banner(_, id) => "system \{\n login \{\n  message \"{lookalikes(id)}\";\n }\n}"
+    :banner(_, marks, id) =>
+      "system \{\n login \{\n  message {quoted(banner_text(marks, id))};\n }\n}"
     :section(id) =>
       "groups \{\n interfaces \{\n  ge-0/0/0 \{\n   description {spelled(id)};\n  }\n }\n}"
   }
@@ -282,7 +285,7 @@ fn set_aside(aside: Aside) -> Text {
     :comment(id) => "# set interfaces ge-0/0/0 description {spelled(id)}"
     :remark(marks) => "# {typed(marks)}"
     :global(id) => "set snmp location {spelled(id)}"
-    :banner(_, id) => "set system login message \"{lookalikes(id)}\""
+    :banner(_, marks, id) => "set system login message {quoted(banner_text(marks, id))}"
     :section(id) => "set groups all interfaces ge-0/0/0 description {spelled(id)}"
   }
 }
