@@ -24,7 +24,7 @@
 - A device is named by its file's path below the folder. Two files with the same hostname are two devices, and get a warning.
 - Hidden files and folders are skipped, and so is the inventory if it's in the folder. Symbolic links and special files are skipped with a warning. A dump that can't be read fails the run, and the old table stays.
 - A Cisco-style block is an unindented `interface` line and the indented lines below it, or, if none are indented, the lines up to `exit`. An unindented `!` or `#` ends it, unless words follow the mark: that's a comment, and is in the block if more of the block follows. All that follows `interface` is one name, even a range, apart from `point-to-point`, `multipoint`, `l2transport` and `preconfigure`.
-- Nothing in a banner is taken for a setting. A banner is a `banner`, Huawei's `header`, or Junos's login `message` or `announcement`, up to the line that its delimiter ends, or Arista's `EOF`. One that's never closed is read as ordinary lines.
+- Nothing in a banner is taken for a setting. A banner is a `banner`, Huawei's `header`, or Junos's login `message` or `announcement`, up to the line that its delimiter ends, or Arista's `EOF`. Except in a `header`, `\"` doesn't close a quoted one. One that's never closed is read as ordinary lines.
 - Only Junos has `/* … */` comments. In a Cisco-style dump, those marks are ordinary text.
 - In Junos, only ports in the top-level `interfaces` count, even inactive ones, and not ranges, groups or logical systems. Unit 0 is part of its port, and any other unit is a subinterface, such as `ge-0/0/0.10`. If that section's braces don't match, as in a dump that was cut short, the file gets a warning.
 - An interface that's declared twice in a dump is one interface, and an ID that it mentions twice counts once.

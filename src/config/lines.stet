@@ -59,7 +59,10 @@ fn banner_end(line: Str, text: Str) -> Int? {
 
   delimiter = try delimiter_of(opening)
   inside = line.size - opening.size + delimiter.size
-  closing = inside + try text[inside..].find_bytes(delimiter)
+  body = text[inside..]
+  has_escapes = delimiter == "\"" and not heading.starts_with("header")
+  body_size = if has_escapes { statements.closing_quote(body) } else { body.find_bytes(delimiter) }
+  closing = inside + try body_size
 
   // A closing delimiter ends its line. If this doesn't, it's just a character in some setting.
   if text[closing + delimiter.size..].cut('\n').0.trim() is "" | ";" { closing } else { none }

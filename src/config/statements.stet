@@ -61,7 +61,7 @@ fn each_free_text(line: [u8], visit: fn(Int, Int)) {
     begins_word = at == last_end or line[at - 1].is_space() or endings.has(line[at - 1])
     rest = line[at..]
     size = match rest {
-      ['"', ..] => quoted_size(rest)
+      ['"', ..] => closing_quote(rest[1..]).map(end => end + 2) else rest.size
       ['#', ..] if begins_word => rest.find_or_end('\n')
       ['/', '*', ..] if begins_word => rest[2..].find_bytes("*/").map(end => end + 4) else rest.size
       else => 0
@@ -76,12 +76,13 @@ fn each_free_text(line: [u8], visit: fn(Int, Int)) {
   }
 }
 
-fn quoted_size(text: [u8]) -> Int {
-  var at = 1
+// Returns where the first quote is that has no backslash to escape it.
+internal fn closing_quote(text: [u8]) -> Int? {
+  var at = 0
   while at < text.size {
-    if text[at] == '"' { return at + 1 }
+    if text[at] == '"' { return at }
     at += if text[at] == '\\' { 2 } else { 1 }
   }
 
-  text.size
+  none
 }
