@@ -1,0 +1,26 @@
+#!/usr/bin/env python3
+"""Checks that the time for a dump grows in step with its size, however odd the dump is."""
+import os
+import subprocess
+
+# Each dump takes well under a second, and minutes if every part of it is read again for each other.
+SECONDS = 20
+os.mkdir("configs")
+with open("ids", "w") as file:
+    file.write("AB-1\n")
+
+
+def check(odd):
+    with open("configs/r1", "w") as file:
+        file.write(f"set interfaces e9 description AB-1\n{odd}\n")
+    try:
+        run = subprocess.run([os.environ["PROGRAM"], "configs", "ids", "-o", "links.csv"],
+                             capture_output=True, text=True, check=True, timeout=SECONDS)
+    except subprocess.TimeoutExpired:
+        raise SystemExit(f"too slow: {odd[:40]!r} ... {odd[-20:]!r}")
+    assert run.stdout.startswith("single       AB-1: r1 e9\n"), (odd[:40], run.stdout)
+
+
+check("banner motd\nx\n" * 200_000)
+check("/* **\n" * 1_000_000)
+check("interfaces { e0 {" + "a;" * 200_000 + " " * 400_000)
