@@ -24,3 +24,15 @@ def check(odd):
 check("banner motd\nx\n" * 200_000)
 check("/* **\n" * 1_000_000)
 check("interfaces { e0 {" + "a;" * 200_000 + " " * 400_000)
+
+# Each thing that the parsers look for, over and over, in each place where they look for it.
+LINES = ["", " a", "a", "! a", "!", "exit", "interface e1", "set interfaces e1 a", "interfaces {",
+         "a {", "}", "/* a */", "/* **", "*/ /*", "a; /* **", "banner motd a", "banner motd ^C a",
+         "banner motd\na", "banner motd\nEOF a", 'message "\\"', " --More-- a"]
+PIECES = ["a;", "{", "}", "/**/", "/* ", '"', '\\"', "# ", "motd ", "\x1b[K ", "\b"]
+for above in ["", "interface e0\n", "interfaces {\n e0 {\n"]:
+    for line in LINES:
+        check(above + f"{line}\n" * 200_000)
+    for piece in PIECES:
+        check(above + " --More-- " + piece * 200_000 + " " * 400_000)
+        check(above + "banner " + piece * 200_000 + " " * 400_000)
