@@ -6,12 +6,18 @@ import ./statements
 // What the lines so far show a dump to be. Only Junos has /* comments */.
 type Dialect = unknown | cisco | junos
 
+// A closing mark that the rest of the dump lacks is looked for only once, however many lines want
+// it.
+type Missing { eof: Bool = false, comment_end: Bool = false }
+
 internal fn split(text: Str) -> List<Str> {
-  var lines = List<Str>(), rest = text, dialect = Dialect.unknown
+  var lines = List<Str>(), rest = text, dialect = Dialect.unknown, missing = Missing {}
   while not rest.is_empty() {
     (line, _) = rest.cut('\n')
     dialect = dialect.after(line)
-    last_line_at = banner_end(line, rest) else comment_end(line, rest, dialect) else line.size
+    last_line_at = banner_end(line, rest, edit missing)
+      else comment_end(line, rest, dialect, edit missing)
+      else line.size
     end = last_line_at + rest[last_line_at..].find_or_end('\n')
     lines.push(rest[..end].trim_suffix("\r"))
     rest = rest[end..].trim_prefix("\n")
@@ -27,17 +33,21 @@ fn Dialect.after(self, line: Str) -> Dialect {
 
 // If the text's first line opens a comment, returns where that closes, or where the last one does
 // if each is followed by another.
-fn comment_end(line: Str, text: Str, dialect: Dialect) -> Int? {
+fn comment_end(line: Str, text: Str, dialect: Dialect, edit missing: Missing) -> Int? {
   may_open = match dialect {
     :unknown => line.starts_with("/*")
     :cisco => false
     :junos => line.contains("/*")
   }
 
-  if not may_open { return none }
+  if not may_open or missing.comment_end { return none }
   var at = 0, end = line.size
-  while statements.leaves_comment_open(text[at..end])
-      and text[end..].find_bytes("*/") is some(size) {
+  while statements.leaves_comment_open(text[at..end]) {
+    size = text[end..].find_bytes("*/") else {
+      missing.comment_end = true
+      break
+    }
+
     at = end + size + 2
     end = at + text[at..].find_or_end('\n')
   }
@@ -47,7 +57,7 @@ fn comment_end(line: Str, text: Str, dialect: Dialect) -> Int? {
 
 // If the text's first line opens a banner, returns a place in its last line. One that's never
 // closed isn't taken for a banner, since it would hide every interface below it.
-fn banner_end(line: Str, text: Str) -> Int? {
+fn banner_end(line: Str, text: Str, edit missing: Missing) -> Int? {
   (heading, opening) = try banner_heading(line)
 
   // An ASA has no delimiters, and repeats the heading on each line.
@@ -55,7 +65,12 @@ fn banner_end(line: Str, text: Str) -> Int? {
   if unheaded_at > line.size + 1 { return unheaded_at - 1 }
 
   // Arista has no opening delimiter, and closes a banner with a line of its own.
-  if opening.is_blank() { return line_where(text, each => each.trim_end() == "EOF") }
+  if opening.is_blank() {
+    if missing.eof { return none }
+    eof_at = line_where(text, each => each.trim_end() == "EOF")
+    missing.eof = eof_at is none
+    return eof_at
+  }
 
   delimiter = try delimiter_of(opening)
   inside = line.size - opening.size + delimiter.size

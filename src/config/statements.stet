@@ -14,10 +14,11 @@ const free_text_starts = ascii_set("\"#/")
 // Returns at least one statement, and their texts add up to the line.
 internal fn split(line: Str) -> List<Statement> {
   blanked = without_free_text(line)
+  code_size = blanked.trim_end().size
   var statements = List<Statement>(), start = 0
   while blanked[start..].find_in(endings) is some(size) {
     ending_at = start + size
-    is_last = blanked[ending_at + 1..].trim().is_empty()
+    is_last = ending_at + 1 == code_size
     end = if is_last { line.size } else { ending_at + 1 }
     code_at = ending_at - blanked[start..ending_at].trim_start().size
     code = line[code_at..code_at + blanked[code_at..ending_at].trim_end().size]
