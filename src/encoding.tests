@@ -4,4 +4,13 @@ expect decode([0xff, 0xfe, 'a', 0, 0xe9, 0, '\r', 0, '\n', 0]) == "aé\n"
 expect decode([0xfe, 0xff, 0, 'a', 0x7d, 0xda, 0]) == "a線\u{fffd}"
 expect decode([]) == ""
 
+test "a stray byte changes how no other line is read, even if lines end in CR" {
+  expect decode(concat([[u8(0xa9)], "\rØ-1"])) == "©\nØ-1"
+}
+
+test "a byte-order mark is dropped from a Latin-1 line, and from files that were joined" {
+  expect decode(concat(["\u{feff}id,", [u8(0xe9)]])) == "id,é"
+  expect decode("\u{feff}AB-1\n\u{feff}AB-2") == "AB-1\nAB-2"
+}
+
 test "any bytes can be read" (bytes: List<u8>) { expect not decode(bytes).has('\r') }
