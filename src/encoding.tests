@@ -13,4 +13,23 @@ test "a byte-order mark is dropped from a Latin-1 line, and from files that were
   expect decode("\u{feff}AB-1\n\u{feff}AB-2") == "AB-1\nAB-2"
 }
 
+table Ending | text: Str {
+  lf         | "\n"
+  cr_lf      | "\r\n"
+  cr         | "\r"
+}
+
+data Line { has_mark: Bool, is_latin1: Bool, ending: Ending }
+
+test "each line is read by itself, however the others are written" (lines: List<Line>) {
+  var bytes = List<u8>()
+  for line in lines {
+    if line.has_mark { bytes.extend("\u{feff}") }
+    if line.is_latin1 { bytes.push(0xd8) } else { bytes.extend("Ø") }
+    bytes.extend("-1{line.ending.text}")
+  }
+
+  expect decode(bytes) == "Ø-1\n".repeat(lines.size)
+}
+
 test "any bytes can be read" (bytes: List<u8>) { expect not decode(bytes).has('\r') }
