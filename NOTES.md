@@ -20,7 +20,7 @@
 - Letters, digits and dashes are those of any script, such as `é` and `–`. The only slash is `/`.
 - Spaces around an inventory ID are dropped, blank entries are skipped, and an ID that's listed twice is one circuit.
 - A CSV inventory may be separated by commas, semicolons, tabs or bars, and `--column` ignores case. A row with more or fewer cells than the first is refused, and so is an ID with a line break in it. Without `--column`, a first line that has one of those separators gets a warning.
-- Files are UTF-8, or UTF-16 with a byte-order mark. A line that isn't valid UTF-8 is read as Latin-1. A pager's `--More--`, `---- More ----` or `<--- More --->` prompt, with the codes that highlight and erase it, is ignored. One that runs on into its line with no such codes gets a warning.
+- Files are UTF-8, or UTF-16 with a byte-order mark. A line that isn't valid UTF-8 is read as Latin-1, and a byte-order mark at the start of any line is dropped. A pager's `--More--`, `---- More ----` or `<--- More --->` prompt, with the codes that highlight and erase it, is ignored. One that runs on into its line with no such codes gets a warning.
 - A device is named by its file's path below the folder. Two files with the same hostname are two devices, and get a warning.
 - Hidden files and folders are skipped, and so is the inventory if it's in the folder. Symbolic links and special files are skipped with a warning. A dump that can't be read fails the run, and the old table stays.
 - A Cisco-style block is an unindented `interface` line and the indented lines below it, or, if none are indented, the lines up to `exit`. An unindented `!` or `#` ends it, unless words follow the mark: that's a comment, and is in the block if more of the block follows. All that follows `interface` is one name, even a range, apart from `point-to-point`, `multipoint`, `l2transport` and `preconfigure`.

@@ -2,15 +2,18 @@
 
 // Reads UTF-16 if there's a byte-order mark for it. Otherwise each line is UTF-8 if it can be, and
 // Latin-1 if not, so that one stray byte in a banner doesn't change how the other lines are read.
-// CR LF and a lone CR both become LF.
+// CR LF and a lone CR both become LF. Files may have been joined, so any line may have a mark.
 pub fn decode(bytes: [u8]) -> Text {
-  text = match bytes {
-    [0xff, 0xfe, ..] => from_utf16(bytes[2..], pair => pair.le16(0))
-    [0xfe, 0xff, ..] => from_utf16(bytes[2..], pair => pair.be16(0))
-    else => bytes.split('\n').map(line => decode_line(line)).join("\n")
+  match bytes {
+    [0xff, 0xfe, ..] => decode_lines(from_utf16(bytes[2..], pair => pair.le16(0)))
+    [0xfe, 0xff, ..] => decode_lines(from_utf16(bytes[2..], pair => pair.be16(0)))
+    else => decode_lines(bytes)
   }
+}
 
-  text.trim_prefix("\u{feff}").replace("\r\n", "\n").replace("\r", "\n")
+fn decode_lines(bytes: [u8]) -> Text {
+  with_lf = bytes.replace("\r\n", "\n").replace("\r", "\n")
+  with_lf.split('\n').map(line => decode_line(line.strip_prefix("\u{feff}") else line)).join("\n")
 }
 
 fn decode_line(line: [u8]) -> Text {
