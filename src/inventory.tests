@@ -19,6 +19,12 @@ expect from_table("site,id\na,1\nb,c,2", "id") fails Problem.wrong_cell_count(3)
 expect from_table("site,id\na,1\nb", "id") fails Problem.wrong_cell_count(3)
 expect from_table("site,id\na,\"1\n2\"", "id") fails Problem.line_break_in_id(2)
 
+test "a heading may have other separators or a line break in it" {
+  text =
+    each("id\tStreet, town, country\nA\tx, y, z", "id,A|B|C\nA,x|y|z", "\"Speed\nMbps\";id\n1;A")
+  expect from_table(text, "id").keys() == ["A"]
+}
+
 table Symbol | text: Str {
   letter     | "a"
   digit      | "1"
