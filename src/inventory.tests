@@ -45,13 +45,18 @@ fn written(cell: Cell, separator: Str) -> Text {
 
 fn spelled(cell: Cell) -> Text { cell.map(symbol => symbol.text).join("") }
 
-test "a drawn table gives its column's IDs, whatever its cells hold" (rows: List<(Cell, Cell)>) {
+test "a drawn table gives its column's IDs, whatever its cells and its other heading hold" (
+  heading: Cell,
+  is_wrapped: Bool,
+  rows: List<(Cell, Cell)>,
+) {
   expected =
     Set.of<Text>(rows.map(((_, id)) => "{spelled(id).trim()}").filter(id => id != "")).keys()
   for separator in [",", ";", "\t", "|"] {
     lines =
       rows.map(((site, id)) => "{written(site, separator)}{separator}{written(id, separator)}\n")
-    expect from_table("site{separator}id\n{lines.join("")}", "id").keys() == expected
+    site_heading = if is_wrapped { "\"site\nname\"" } else { written(heading, separator) }
+    expect from_table("{site_heading}{separator}id\n{lines.join("")}", "id").keys() == expected
   }
 
   expect from_table("id\n{rows.map(((_, id)) => written(id, ",")).join("\n")}", "id").keys()
