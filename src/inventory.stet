@@ -38,7 +38,7 @@ pub fn looks_like_table(text: Str) -> Bool {
 
 // Reads the IDs in one column of a CSV table, whose first row names the columns.
 pub fn from_table(text: Str, column_name: Str) -> Set<Text> {
-  var reader = csv.reader(text, separator_of(text))
+  var reader = csv.reader(text, separator_of(text, column_name))
   if not reader.next() { fail Problem.no_such_column(column_name) }
   width = reader.row.size
   column = find_column(reader.row, column_name)
@@ -55,17 +55,28 @@ pub fn from_table(text: Str, column_name: Str) -> Set<Text> {
   ids
 }
 
-// The guess may settle on a character that's only in the cells below the header.
-fn separator_of(text: Str) -> csv.Separator {
-  (header, _) = text.trim_start_chars(line_breaks).cut('\n')
+// The guess can be misled by what's in the cells, so it only stands if it gives the wanted column.
+fn separator_of(text: Str, column_name: Str) -> csv.Separator {
   guess = csv.guess_separator(text)
-  if header.has(guess) { guess } else { csv.guess_separator(header) }
+  candidates: List<csv.Separator> = [guess, ',', ';', '\t', '|']
+  for separator in candidates {
+    var reader = csv.reader(text, separator)
+    has_header = reader.next() catch _ { continue }
+
+    // A heading that's alone shows no separator, so a guess could only have come from the IDs.
+    if not has_header or (reader.row.size == 1 and separator != ',') { continue }
+    if reader.row.any(cell => is_named(cell, column_name)) { return separator }
+  }
+
+  guess
 }
 
-const line_breaks = ascii_set("\r\n")
+fn is_named(heading: Str, name: Str) -> Bool {
+  unicode.equals_no_case(unicode.trim(heading), unicode.trim(name))
+}
 
 fn find_column(header: [Text], name: Str) -> Int {
-  is_wanted = header.map(cell => unicode.equals_no_case(unicode.trim(cell), unicode.trim(name)))
+  is_wanted = header.map(cell => is_named(cell, name))
   if is_wanted.count(wanted => wanted) > 1 { fail Problem.repeated_column(name) }
   is_wanted.find(true) else fail Problem.no_such_column(name)
 }
