@@ -183,6 +183,13 @@ test "a run that fails says why, and keeps the old table" with scenarios {
   })
 }
 
+test "an --out below a file is output that can't be written" with scenarios {
+  with_tool(() => {
+    expect run_command("configs ids -o ids/links.csv")
+      == refusal(3, "can't save the link table: \"ids/links.csv\": it isn't a folder")
+  })
+}
+
 test "a subfolder that can't be looked at fails the run" with scenarios {
   with_tool(() => {
     // Without this third interface, AB-1 would pass for a link.
