@@ -190,6 +190,17 @@ test "an --out below a file is output that can't be written" with scenarios {
   })
 }
 
+test "a path that can't be used exits with 2 for an input, and 3 for the output" with scenarios {
+  with_tool(() => {
+    write_file("locked/old", "")
+    main_host().edit_disk(disk => disk.denied.push("locked"))
+    path = each("missing/x", "ids/x", "ids/x/y", "locked/old", "locked/new")
+    expect run_command("{path} ids -o links.csv").exit_code == 2
+    expect run_command("configs {path} -o links.csv").exit_code == 2
+    expect run_command("configs ids -o {path}").exit_code == 3
+  })
+}
+
 test "a subfolder that can't be looked at fails the run" with scenarios {
   with_tool(() => {
     // Without this third interface, AB-1 would pass for a link.
