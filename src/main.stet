@@ -76,11 +76,6 @@ fn run(options: Options) {
     }
   }
 
-  clashes = is_output_an_input(options) catch e { fail Failure.bad_input("{e}") }
-  if clashes {
-    fail Failure.bad_input("--out can't be the inventory, or be among the dumps")
-  }
-
   ids = read_inventory(options)
   finder = Finder(ids) catch _ {
     fail Failure.bad_input("the inventory is too large to search")
@@ -94,6 +89,12 @@ fn run(options: Options) {
     fail Failure.bad_input("{e}")
   }
 
+  // Both inputs have been read by now, so a failure here is --out's.
+  clashes = is_output_an_input(options) catch e { fail cannot_save(e) }
+  if clashes {
+    fail Failure.bad_input("--out can't be the inventory, or be among the dumps")
+  }
+
   for warning in findings.warnings { warn(warning) }
   traced = circuits.trace_circuits(ids, findings.mentions)
   save_table(options.out.path(), link_table.render(traced))
@@ -104,10 +105,10 @@ fn save_table(out: Path, text: Str) {
   claim never uses files except [io.save_or_print]
   claim before io.save_or_print(path, _) { path == out }
 
-  io.save_or_print(out, add => add(text)) catch e {
-    fail Failure.write_failed("can't save the link table: {e}")
-  }
+  io.save_or_print(out, add => add(text)) catch e { fail cannot_save(e) }
 }
+
+fn cannot_save(error: io.Error) -> Failure { :write_failed("can't save the link table: {error}") }
 
 fn print_report(text: Str) {
   claim if succeeds { io.printed() == text.bytes }
