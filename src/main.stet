@@ -29,6 +29,20 @@ Options is cli.Cli {
 type Failure = bad_input(Text) | write_failed(Text)
 
 fn read_inventory(options: Options) -> Set<Text> {
+  // The IDs are all that the inventory's file has, read in the way that --column asks for.
+  claim if succeeds {
+    any io.read(path, _) returned bytes {
+      path == options.inventory.path()
+        and if options.column is some(name) {
+          any inventory.from_table(text, column) returned ids {
+            text == encoding.decode(bytes) and column == name and identical(result, ids)
+          }
+        } else {
+          identical(result, inventory.from_list(encoding.decode(bytes)))
+        }
+    }
+  }
+
   bytes = io.read(options.inventory.path()) catch e { fail Failure.bad_input("{e}") }
   text = encoding.decode(bytes)
   column = options.column else {
@@ -61,9 +75,11 @@ fn run(options: Options) {
 
   // The table and the report are both made from this inventory and this folder's search.
   claim if succeeds {
-    any read_inventory(_) returned listed {
-      any configs.search_folder(folder, _, searched_with) returned found {
-        folder == options.configs.path()
+    any read_inventory(given) returned listed {
+      any configs.search_folder(folder, skipped, searched_with) returned found {
+        identical(given, options)
+          and folder == options.configs.path()
+          and skipped == options.inventory.path()
           and searched_with.ids == listed.keys()
           and any save_table(_, saved) returned _ {
             saved == link_table.render(circuits.trace_circuits(listed, found.mentions))
@@ -104,6 +120,7 @@ fn run(options: Options) {
 fn save_table(out: Path, text: Str) {
   claim never uses files except [io.save_or_print]
   claim before io.save_or_print(path, _) { path == out }
+  claim if succeeds { io.save_or_print returned _ }
 
   io.save_or_print(out, add => add(text)) catch e { fail cannot_save(e) }
 }
