@@ -25,6 +25,10 @@ test "a heading may have other separators or a line break in it" {
   expect from_table(text, "id").keys() == ["A"]
 }
 
+test "a tab after a heading that ends in another separator isn't just space" {
+  expect from_table(each(";;\tid\n;\tA", "Town,\tid\nOslo,NO\tA"), "id").keys() == ["A"]
+}
+
 table Symbol | text: Str {
   letter     | "a"
   digit      | "1"
