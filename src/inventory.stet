@@ -58,7 +58,9 @@ pub fn from_table(text: Str, column_name: Str) -> Set<Text> {
 // The guess can be misled by what's in the cells, so it only stands if it gives the wanted column.
 fn separator_of(text: Str, column_name: Str) -> csv.Separator {
   guess = csv.guess_separator(text)
-  candidates: List<csv.Separator> = [guess, ',', ';', '\t', '|']
+
+  // A tab comes first, since with another separator it would pass for space around a heading.
+  candidates: List<csv.Separator> = ['\t', guess, ',', ';', '|']
   for separator in candidates {
     var reader = csv.reader(text, separator)
     has_header = reader.next() catch _ { continue }
