@@ -6,6 +6,13 @@
 - **Does case matter?** SPEC.md doesn't say. We match exactly, so `ab-1` isn't `AB-1`.
 - **Is a subinterface an interface of its own?** We say that it is, and that a link's ends can be on one device. So a port and its subinterface that both carry an ID count as two interfaces, and are linked if no other has it.
 - **Does an ID in a comment count, and for which interface?** We count it inside a block, and not between blocks. But Junos prints an annotation above the statement that it's about, so a `/* … */` on a line of its own belongs to the port or unit below it.
+- **Which other layouts should be read?** SPEC.md names none, and we've seen no real exports. These are misread with no warning, and could be read or refused instead:
+  - An unindented block that ends in `!` and has no `exit` is empty, and one with a section inside it ends at that section's `exit`.
+  - In IOS XR's `formal` layout, each `interface NAME description …` line is an interface of its own, so one port can be linked to itself.
+  - Two devices in one file are one device, and their ports of the same name are one interface.
+- **Where does a banner end if its closing delimiter was lost?** We take the next such delimiter if it ends a line, as the one that opens a later banner does. The interfaces between them are then missed, with no warning. So are those below a one-line ASA banner that begins with a symbol, if that symbol next appears at the end of a line. We could warn about every banner that has an `interface` line.
+- **Does a combining accent, or a Windows-1252 dash or letter such as `Š`, join on to an ID?** We say no: an accent that's stored apart from its letter isn't a letter, and in Latin-1 those bytes are control characters.
+- **Should an empty folder or inventory be refused?** We accept both, and replace the table with one that has no links.
 
 ## Rules that must always hold
 1. An ID is found only where the characters on either side of it aren't letters, digits, dashes or slashes.
@@ -19,14 +26,14 @@
 ## Other rules
 - Letters, digits and dashes are those of any script, such as `é` and `–`. The only slash is `/`.
 - Spaces around an inventory ID are dropped, blank entries are skipped, and an ID that's listed twice is one circuit.
-- A CSV inventory may be separated by commas, semicolons, tabs or bars, and `--column` ignores case. A row with more or fewer cells than the first is refused, and so is an ID with a line break in it. Without `--column`, a first line that has one of those separators gets a warning.
+- A CSV inventory may be separated by commas, semicolons, tabs or bars, whichever gives its first row the named column, and `--column` ignores case. A row with more or fewer cells than the first is refused, and so is an ID with a line break in it. Without `--column`, a first line that has one of those separators gets a warning.
 - Files are UTF-8, or UTF-16 with a byte-order mark. A line that isn't valid UTF-8 is read as Latin-1, and a byte-order mark at the start of any line is dropped. A pager's `--More--`, `---- More ----` or `<--- More --->` prompt, with the codes that highlight and erase it, is ignored. One that runs on into its line with no such codes gets a warning.
 - A device is named by its file's path below the folder. Two files with the same hostname are two devices, and get a warning.
 - Hidden files and folders are skipped, and so is the inventory if it's in the folder. Symbolic links and special files are skipped with a warning. A dump that can't be read fails the run, and the old table stays.
 - A Cisco-style block is an unindented `interface` line and the indented lines below it, or, if none are indented, the lines up to `exit`. An unindented `!` or `#` ends it, unless words follow the mark: that's a comment, and is in the block if more of the block follows. All that follows `interface` is one name, even a range, apart from `point-to-point`, `multipoint`, `l2transport` and `preconfigure`.
 - Nothing in a banner is taken for a setting. A banner is a `banner`, Huawei's `header`, or Junos's login `message` or `announcement`, up to the line that its delimiter ends, or Arista's `EOF`. Except in a `header`, `\"` doesn't close a quoted one. One that's never closed is read as ordinary lines.
 - Only Junos has `/* … */` comments. In a Cisco-style dump, those marks are ordinary text.
-- In Junos, only ports in the top-level `interfaces` count, even inactive ones, and not ranges, groups or logical systems. Unit 0 is part of its port, and any other unit is a subinterface, such as `ge-0/0/0.10`. If that section's braces don't match, as in a dump that was cut short, the file gets a warning.
+- In Junos, only ports in the top-level `interfaces` count, even inactive ones, and not ranges, groups or logical systems. A port's name has a digit, or is `irb`, `vlan` or `vme`. Unit 0 is part of its port, and any other unit is a subinterface, such as `ge-0/0/0.10`. If that section's braces don't match, as in a dump that was cut short, the file gets a warning.
 - An interface that's declared twice in a dump is one interface, and an ID that it mentions twice counts once.
 - An interface with several IDs still takes part in each one's link.
 - IDs are listed in the inventory's order, and interfaces by file name and then in the dump's order.

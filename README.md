@@ -29,7 +29,7 @@ It exits with 0 even if there are problems to clean up, with 2 for a wrong comma
 
 ## Input
 - **The inventory** has an ID on each line. With `--column NAME`, it's a CSV table whose first row names the columns.
-- **The folder** has a file for each device, and may have subfolders. It can mix Cisco-style `interface NAME` blocks with Junos, in braces or as `set` commands. A file with no such blocks, or whose braces don't match, gets a warning.
+- **The folder** has a file for each device, and may have subfolders. It can mix Cisco-style `interface NAME` blocks with Junos, in braces or as `set` commands. A file gets a warning if it has no such blocks, if its braces don't match, or if it has a pager's prompt that isn't erased.
 - **An ID is found** anywhere in an interface's block, in the same case, if the characters on either side of it aren't letters, digits, dashes or slashes.
 
 [NOTES.md](NOTES.md) has the finer rules.
@@ -51,9 +51,10 @@ Checked on every run:
 Only tested:
 - Splitting a dump into blocks. Drawn networks are written out in each layout, with comments, banners, annotations and pager prompts, and the whole output is compared with what was put in them. These dumps and the hand-written ones aren't exports from real devices.
 - That the search reports every occurrence of every ID, and how neighbors outside ASCII are treated. Both are compared with a plain search on generated text.
-- Listing the folder, which files count as hidden, decoding their text, reading a CSV inventory, and the warnings.
+- That the saved file holds the table, listing the folder, which files count as hidden, decoding their text, reading a CSV inventory, and the warnings.
 - The table's quoting, the lining up of the counts, and the rest of each problem line: the interfaces after an ID, or the IDs after an interface.
 - That the table is saved whole or not at all, even if the power fails.
+- That damaged dumps of several megabytes, which repeat one odd line or mark, are read in seconds at most.
 - A network of 900 devices, 90,000 interfaces and 20,000 IDs, whose whole output is checked. It takes under a second.
 
 To list the claims, run `stet prove src/main.stet --list-claims`. Without the file name, those in the folders that have an entry in package.stet are marked "no program uses it". That mark comes from the entries and takes nothing from the proofs: the program does call that code, and `stet prove` fails if one of its claims is false.

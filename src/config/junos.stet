@@ -22,7 +22,8 @@ internal fn each_interface_line(lines: [Str], add: fn(Str, Str)) -> Bool {
       continue
     }
 
-    if opens_interfaces(line) {
+    // Other sections have an `interfaces` of their own, which is indented.
+    if statements.top_section(line) == "interfaces" {
       if not sections.is_empty() { braces_match = false }
       path.clear()
       sections.clear()
@@ -59,9 +60,6 @@ internal fn each_interface_line(lines: [Str], add: fn(Str, Str)) -> Bool {
 
   braces_match and sections.is_empty()
 }
-
-// Other sections have an `interfaces` of their own, which is indented.
-fn opens_interfaces(line: Str) -> Bool { statements.top_section(line) == "interfaces" }
 
 // Returns the interface that a path such as `interfaces ge-0/0/0 unit 10 description …` is inside.
 fn interface_at(path: [Str]) -> Text? {

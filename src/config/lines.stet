@@ -31,8 +31,8 @@ fn Dialect.after(self, line: Str) -> Dialect {
   if self is :unknown and statements.top_section(line) is not none { :junos } else { self }
 }
 
-// If the text's first line opens a comment, returns where that closes, or where the last one does
-// if each is followed by another.
+// If the text's first line may open a comment, returns the end of the first line that leaves none
+// open. One that's never closed ends with its own line.
 fn comment_end(line: Str, text: Str, dialect: Dialect, edit missing: Missing) -> Int? {
   may_open = match dialect {
     :unknown => line.starts_with("/*")
