@@ -1,17 +1,11 @@
 # Notes
 
 ## Open questions
-- **Should a dot, a space or an underscore end an ID that goes on?** SPEC.md says that only letters, digits, dashes and slashes join on to an ID, and also that an ID never matches inside a longer ID of which it is a prefix. With `AB-1` and `AB-1.2` both in the inventory, the first rule alone would find both in the text `AB-1.2`. We keep both rules: where an inventory ID is found, no prefix of it counts anywhere inside it, so `101.101` doesn't mention `101` either. But the text `AB-1.2` does mention `AB-1` if `AB-1.2` isn't in the inventory, and so does `AB-1.2-old`, where the longer ID isn't found.
-- **Should an ID match at the end or in the middle of a longer one?** SPEC.md only rules out prefixes. So with `77` and `AB.77` both in the inventory, the text `AB.77` mentions both, and its interface is reported as having several IDs.
-- **Does case matter?** SPEC.md doesn't say. We match exactly, so `ab-1` isn't `AB-1`.
-- **Is a subinterface an interface of its own?** We say that it is, and that a link's ends can be on one device. So a port and its subinterface that both carry an ID count as two interfaces, and are linked if no other has it.
-- **Does an ID in a comment count, and for which interface?** We count it inside a block, and not between blocks. But Junos prints an annotation above the statement that it's about, so a `/* … */` on a line of its own belongs to the port or unit below it.
 - **Which other layouts should be read?** SPEC.md names none, and we've seen no real exports. These are misread with no warning, and could be read or refused instead:
   - An unindented block that ends in `!` and has no `exit` is empty, and one with a section inside it ends at that section's `exit`.
   - In IOS XR's `formal` layout, each `interface NAME description …` line is an interface of its own, so one port can be linked to itself.
   - Two devices in one file are one device, and their ports of the same name are one interface.
 - **Where does a banner end if its closing delimiter was lost?** We take the next such delimiter if it ends a line, as the one that opens a later banner does. The interfaces between them are then missed, with no warning. So are those below a one-line ASA banner that begins with a symbol, if that symbol next appears at the end of a line. We could warn about every banner that has an `interface` line.
-- **Does a combining accent, or a Windows-1252 dash or letter such as `Š`, join on to an ID?** We say no: an accent that's stored apart from its letter isn't a letter, and in Latin-1 those bytes are control characters.
 - **Should an empty folder or inventory be refused?** We accept both, and replace the table with one that has no links.
 
 ## Rules that must always hold
@@ -24,7 +18,12 @@
 7. A run never changes the dumps or the inventory.
 
 ## Other rules
-- Letters, digits and dashes are those of any script, such as `é` and `–`. The only slash is `/`.
+- Letters, digits and dashes are those of any script, such as `é` and `–`. The only slash is `/`. A combining accent doesn't join on to an ID, and nor does a Windows-1252 dash or letter such as `Š`, whose byte is a control character in Latin-1.
+- A dot, a space or an underscore ends an ID, but where an inventory ID is found, no prefix of it counts anywhere inside it. So the text `AB-1.2` mentions `AB-1` only if `AB-1.2` isn't in the inventory, and `101.101` mentions `101` only if `101.101` isn't. `AB-1.2-old` mentions `AB-1` either way.
+- An ID can match at the end or in the middle of a longer one. With `77` and `AB.77` both in the inventory, the text `AB.77` mentions both.
+- Case matters, so `ab-1` isn't `AB-1`.
+- A subinterface is an interface of its own, and a link's ends can be on one device. So a port and its subinterface that both carry an ID are linked, if no other interface has it.
+- An ID in a comment counts inside a block, and not between blocks. In Junos, a `/* … */` on a line of its own belongs to the port or unit below it.
 - Spaces around an inventory ID are dropped, blank entries are skipped, and an ID that's listed twice is one circuit.
 - A CSV inventory may be separated by commas, semicolons, tabs or bars, whichever gives its first row the named column, and `--column` ignores case. A row with more or fewer cells than the first is refused, and so is an ID with a line break in it. Without `--column`, a first line that has one of those separators gets a warning.
 - Files are UTF-8, or UTF-16 with a byte-order mark. A line that isn't valid UTF-8 is read as Latin-1, and a byte-order mark at the start of any line is dropped. A pager's `--More--`, `---- More ----` or `<--- More --->` prompt, with the codes that highlight and erase it, is ignored. One that runs on into its line with no such codes gets a warning.
