@@ -59,6 +59,90 @@ test "a run saves the links and prints each kind of problem" with scenarios {
   })
 }
 
+// Runs a test's commands on a machine with just these dumps and this inventory.
+fn with_inputs(dumps: [(Str, Str)], ids: Str, scene: fn()) {
+  scenarios.run(main, autostart: false, () => {
+    for (name, text) in dumps { write_file("configs/{name}", text) }
+    write_file("ids", ids)
+    scene()
+  })
+}
+
+// The output of a run that flags nothing, and finds no interface with several IDs.
+fn report(problem_lines: [Str], interfaces: Int, linked: Int) -> Text {
+  single = problem_lines.count(line => line.starts_with("single"))
+  """
+    {problem_lines.join("\n")}
+
+    Interfaces searched                      {interfaces}
+    IDs in the inventory                     {linked + problem_lines.size}
+      linked                                 {linked}
+      flagged (on more than two interfaces)  0
+      single (on only one)                   {single}
+      never found                            {problem_lines.size - single}
+    Interfaces with several IDs              0
+
+    """
+}
+
+test "a port in IOS XR's formal layout isn't linked to itself" with scenarios {
+  xr = """
+    hostname xr
+    interface Gi0/0/0/0
+    interface Gi0/0/0/0 description K-1
+    interface Gi0/0/0/0 service-policy output K-1
+    interface Gi0/0/0/1 description to r2 K-2
+    interface Gi0/0/0/1 ipv4 address 10.0.0.1 255.255.255.252
+    interface Gi0/0/0/2.10 l2transport description K-3
+    interface preconfigure Gi0/0/0/3 description K-4
+    router bgp 1 neighbor 10.0.0.2 description K-5
+    !
+    end
+
+    """
+  r2 = "hostname r2\n!\ninterface Gi0/1\n description K-2\n!\n"
+  with_inputs([("xr.cfg", xr), ("r2.cfg", r2)], "K-1\nK-2\nK-3\nK-4\nK-5\n", () => {
+    problem_lines = [
+      "single       K-1: xr.cfg Gi0/0/0/0",
+      "single       K-3: xr.cfg Gi0/0/0/2.10",
+      "single       K-4: xr.cfg Gi0/0/0/3",
+      "never found  K-5",
+    ]
+    expect run_command(command)
+      == CommandResult { stdout: report(problem_lines, interfaces: 5, linked: 1) }
+    expect read_file("links.csv") == "{header}K-2,r2.cfg,Gi0/1,xr.cfg,Gi0/0/0/1\n"
+  })
+}
+
+test "a name of several words stays whole, and a setting after one word is left out"
+    with scenarios {
+  r1 = """
+    interface ethernet 1/1
+     port-name K-1
+    !
+    interface range Gi0/1 - 4
+     description K-2
+    !
+    interface Virtual-Template1 type tunnel
+     description K-3
+    !
+    interface Serial0/0.1 point-to-point
+     description K-4
+    !
+
+    """
+  with_inputs([("r1.cfg", r1)], "K-1\nK-2\nK-3\nK-4\n", () => {
+    problem_lines = [
+      "single       K-1: r1.cfg ethernet 1/1",
+      "single       K-2: r1.cfg range Gi0/1 - 4",
+      "single       K-3: r1.cfg Virtual-Template1",
+      "single       K-4: r1.cfg Serial0/0.1",
+    ]
+    expect run_command(command)
+      == CommandResult { stdout: report(problem_lines, interfaces: 4, linked: 0) }
+  })
+}
+
 data Port { device: Text, name: Text, ids: List<Id> }
 
 // Works out the table, the problem lines and the counts from SPEC.md, one ID at a time.
