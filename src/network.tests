@@ -6,7 +6,7 @@ pub type Id = Int where 0 <= it <= 11
 
 pub fn spelled(id: Id) -> Text { "AB-{id}" }
 
-pub type Layout = indented | flat | braces | set_commands
+pub type Layout = indented | flat | formal | braces | set_commands
 
 // A line of an interface's block.
 type Setting =
@@ -120,6 +120,7 @@ fn Device.name(self, at: Int) -> Text {
 pub fn Device.dump(self, layout: Layout) -> Text {
   lines = match layout {
     :indented | :flat => @cisco_lines(is_flat: layout == :flat)
+    :formal => @formal_lines()
     :braces => @brace_lines()
     :set_commands => @set_lines()
   }
@@ -140,6 +141,27 @@ fn Device.cisco_lines(self, is_flat: Bool) -> List<Text> {
     lines.push("interface {@name(at)}")
     lines += interface.all_settings().map(setting => cisco_setting(setting, indent))
     if is_flat { lines.push("exit") }
+  }
+
+  lines + @below.map(cisco_aside)
+}
+
+// IOS XR's formal layout declares the interface again for each setting.
+fn Device.formal_lines(self) -> List<Text> {
+  var lines = List<Text>()
+  for at, interface in @interfaces {
+    declaration = if @is_unit(at) {
+      "interface {@name(at)} l2transport"
+    } else {
+      "interface {@name(at)}"
+    }
+
+    lines += interface.above.map(cisco_aside)
+    lines += [declaration, "interface preconfigure {@name(at)} no shutdown"]
+    lines += interface.all_settings().map(setting => match setting {
+      :comment(_) | :blank => cisco_setting(setting, " ")
+      else => declaration + cisco_setting(setting, " ")
+    })
   }
 
   lines + @below.map(cisco_aside)
