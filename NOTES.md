@@ -1,9 +1,9 @@
 # Notes
 
 ## Open questions
+- **Can a setting follow a name of several words?** We've seen no device that writes one there, and nothing says where such a name ends. So `interface ethernet 1/1 description K-1` is all name, and so is `interface Gi0/1 802.1x K-1`, whose setting doesn't begin with a letter. Two such lines for one port are two interfaces, which could be linked.
 - **Which other layouts should be read?** SPEC.md names none, and we've seen no real exports. These are misread with no warning, and could be read or refused instead:
   - An unindented block that ends in `!` and has no `exit` is empty, and one with a section inside it ends at that section's `exit`.
-  - In IOS XR's `formal` layout, each `interface NAME description …` line is an interface of its own, so one port can be linked to itself.
   - Two devices in one file are one device, and their ports of the same name are one interface.
 - **Where does a banner end if its closing delimiter was lost?** We take the next such delimiter if it ends a line, as the one that opens a later banner does. The interfaces between them are then missed, with no warning. So are those below a one-line ASA banner that begins with a symbol, if that symbol next appears at the end of a line. We could warn about every banner that has an `interface` line.
 - **Should an empty folder or inventory be refused?** We accept both, and replace the table with one that has no links.
@@ -16,6 +16,7 @@
 5. An ID seen on more than two interfaces is flagged, and appears in no link.
 6. Every ID in the inventory is reported exactly once: as linked, as single, as flagged or as never found.
 7. A run never changes the dumps or the inventory.
+8. No interface is linked to itself, however many lines declare it.
 
 ## Other rules
 - Letters, digits and dashes are those of any script, such as `é` and `–`. The only slash is `/`. A combining accent doesn't join on to an ID, and nor does a Windows-1252 dash or letter such as `Š`, whose byte is a control character in Latin-1.
@@ -29,7 +30,8 @@
 - Files are UTF-8, or UTF-16 with a byte-order mark. A line that isn't valid UTF-8 is read as Latin-1, and a byte-order mark at the start of any line is dropped. A pager's `--More--`, `---- More ----` or `<--- More --->` prompt, with the codes that highlight and erase it, is ignored. One that runs on into its line with no such codes gets a warning.
 - A device is named by its file's path below the folder. Two files with the same hostname are two devices, and get a warning.
 - Hidden files and folders are skipped, and so is the inventory if it's in the folder. Symbolic links and special files are skipped with a warning. A dump that can't be read fails the run, and the old table stays.
-- A Cisco-style block is an unindented `interface` line and the indented lines below it, or, if none are indented, the lines up to `exit`. An unindented `!` or `#` ends it, unless words follow the mark: that's a comment, and is in the block if more of the block follows. All that follows `interface` is one name, even a range, apart from `point-to-point`, `multipoint`, `l2transport` and `preconfigure`.
+- A Cisco-style block is an unindented `interface` line and the indented lines below it, or, if none are indented, the lines up to `exit`. An unindented `!` or `#` ends it, unless words follow the mark: that's a comment, and is in the block if more of the block follows.
+- The words `point-to-point`, `multipoint`, `l2transport` and `preconfigure` are never part of a name. Leaving those aside, if the first word after `interface` has a digit and the next begins with an ASCII letter, the first is the name and the rest is a setting in its block, as in IOS XR's `formal` layout. Otherwise all the words are one name, such as `ethernet 1/1` or `range Gi0/1 - 4`.
 - Nothing in a banner is taken for a setting. A banner is a `banner`, Huawei's `header`, or Junos's login `message` or `announcement`, up to the line that its delimiter ends, or Arista's `EOF`. Except in a `header`, `\"` doesn't close a quoted one. One that's never closed is read as ordinary lines.
 - Only Junos has `/* … */` comments. In a Cisco-style dump, those marks are ordinary text.
 - In Junos, only ports in the top-level `interfaces` count, even inactive ones, and not ranges, groups or logical systems. A port's name has a digit, or is `irb`, `vlan` or `vme`. Unit 0 is part of its port, and any other unit is a subinterface, such as `ge-0/0/0.10`. If that section's braces don't match, as in a dump that was cut short, the file gets a warning.

@@ -29,7 +29,7 @@ It exits with 0 even if there are problems to clean up, with 2 for a wrong comma
 
 ## Input
 - **The inventory** has an ID on each line. With `--column NAME`, it's a CSV table whose first row names the columns.
-- **The folder** has a file for each device, and may have subfolders. It can mix Cisco-style `interface NAME` blocks with Junos, in braces or as `set` commands. A file gets a warning if it has no such blocks, if its braces don't match, or if it has a pager's prompt that isn't erased.
+- **The folder** has a file for each device, and may have subfolders. It can mix Cisco-style `interface NAME` blocks, including IOS XR's `formal` layout, with Junos, in braces or as `set` commands. A file gets a warning if it has no such blocks, if its braces don't match, or if it has a pager's prompt that isn't erased.
 - **An ID is found** anywhere in an interface's block, in the same case, if the characters on either side of it aren't letters, digits, dashes or slashes.
 
 [NOTES.md](NOTES.md) has the finer rules.

@@ -103,6 +103,20 @@ test "a pager's prompt doesn't hide an interface" {
 expect names_in("interface ethernet 1/1\ninterface Se0/0.1 point-to-point")
   == ["ethernet 1/1", "Se0/0.1"]
 
+test "a word with a digit is the whole name if a word that begins with an ASCII letter is next" {
+  (words, name) = each(
+    ("e0 mtu 9", "e0"),
+    ("1\tZ", "1"),
+    ("preconfigure e0 l2transport a", "e0"),
+    ("e0 multipoint 5", "e0 5"),
+    ("e0 - 4", "e0 - 4"),
+    ("e0 é", "e0 é"),
+    ("range e0 a", "range e0 a"),
+  )
+  block = "interface {words}\n a\n"
+  expect blocks_of(block) == [(name, block)]
+}
+
 expect names_in("router ospf 1\n area 0\n  interface Gi0/1\n   cost 5").is_empty()
 expect names_in("interface\ninterface-profile a\ninterfaces b").is_empty()
 expect names_in("").is_empty()

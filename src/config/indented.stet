@@ -15,7 +15,15 @@ fn declared_name(line: Str) -> Text? {
   if not line.starts_with("interface") { return none }
   words = line.words().list()
   if words.size < 2 or words[0] != "interface" { return none }
-  words[1..].filter(word => not is_mode(word)).join(" ")
+  naming = words[1..].filter(word => not is_mode(word))
+  if has_setting(naming) { naming[0] } else { naming.join(" ") }
+}
+
+// IOS XR's formal layout has a setting after the name, as in `Gi0/0/0/0 mtu 9000`. A name of
+// several words, such as `ethernet 1/1`, has no digit in its first, or no letter to begin its
+// second.
+fn has_setting(words: [Str]) -> Bool {
+  words is [first, next, ..] and first.bytes.any(byte => byte.is_digit()) and next[0].is_letter()
 }
 
 // These words come beside an interface's name, and aren't part of it.
