@@ -143,6 +143,75 @@ test "a name of several words stays whole, and a setting after one word is left 
   })
 }
 
+test "in a dump that indents no block, a block needs no exit" with scenarios {
+  a = """
+    hostname a
+    !
+    interface Gi0/1
+    description K-1
+    ip address 10.0.0.1 255.255.255.252
+    !
+    interface Gi0/2
+    description K-2
+    interface Gi0/3
+    ! moved in May
+    description K-3
+    #
+    router bgp 1
+    neighbor 10.0.0.2 description K-4
+    !
+    interface Gi0/4
+    snmp-server location K-5
+    end
+
+    """
+  b = "hostname b\n!\ninterface Gi0/1\n description K-1\n!\n"
+  with_inputs([("a.cfg", a), ("b.cfg", b)], "K-1\nK-2\nK-3\nK-4\nK-5\n", () => {
+    problem_lines = [
+      "single       K-2: a.cfg Gi0/2",
+      "single       K-3: a.cfg Gi0/3",
+      "never found  K-4",
+      "never found  K-5",
+    ]
+    expect run_command(command)
+      == CommandResult { stdout: report(problem_lines, interfaces: 5, linked: 1) }
+    expect read_file("links.csv") == "{header}K-1,a.cfg,Gi0/1,b.cfg,Gi0/1\n"
+  })
+}
+
+test "a nested exit ends a block, and an indented dump's empty block stays empty" with scenarios {
+  flat = """
+    interface ethernet 1/1
+    description K-1
+    ip ospf
+    area 0
+    exit
+    service-policy K-2
+    exit
+
+    """
+  nexus = """
+    interface Eth1/1
+      description K-3
+
+    interface Eth1/2
+
+    ip route 0.0.0.0/0 10.0.0.1 name K-4
+    !
+
+    """
+  with_inputs([("flat.cfg", flat), ("nexus.cfg", nexus)], "K-1\nK-2\nK-3\nK-4\n", () => {
+    problem_lines = [
+      "single       K-1: flat.cfg ethernet 1/1",
+      "single       K-3: nexus.cfg Eth1/1",
+      "never found  K-2",
+      "never found  K-4",
+    ]
+    expect run_command(command)
+      == CommandResult { stdout: report(problem_lines, interfaces: 3, linked: 0) }
+  })
+}
+
 data Port { device: Text, name: Text, ids: List<Id> }
 
 // Works out the table, the problem lines and the counts from SPEC.md, one ID at a time.
