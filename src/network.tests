@@ -6,7 +6,7 @@ pub type Id = Int where 0 <= it <= 11
 
 pub fn spelled(id: Id) -> Text { "AB-{id}" }
 
-pub type Layout = indented | flat | formal | braces | set_commands
+pub type Layout = indented | flat | flat_without_exit | formal | braces | set_commands
 
 // A line of an interface's block.
 type Setting =
@@ -119,7 +119,9 @@ fn Device.name(self, at: Int) -> Text {
 
 pub fn Device.dump(self, layout: Layout) -> Text {
   lines = match layout {
-    :indented | :flat => @cisco_lines(is_flat: layout == :flat)
+    :indented => @cisco_lines(indent: " ", closing: none)
+    :flat => @cisco_lines(indent: "", closing: "exit")
+    :flat_without_exit => @cisco_lines(indent: "", closing: "!")
     :formal => @formal_lines()
     :braces => @brace_lines()
     :set_commands => @set_lines()
@@ -133,14 +135,13 @@ pub fn Device.dump(self, layout: Layout) -> Text {
   paged.join(if @has_crlf { "\r\n" } else { "\n" })
 }
 
-fn Device.cisco_lines(self, is_flat: Bool) -> List<Text> {
-  indent = if is_flat { "" } else { " " }
+fn Device.cisco_lines(self, indent: Str, closing: Str?) -> List<Text> {
   var lines = List<Text>()
   for at, interface in @interfaces {
     lines += interface.above.map(cisco_aside)
     lines.push("interface {@name(at)}")
     lines += interface.all_settings().map(setting => cisco_setting(setting, indent))
-    if is_flat { lines.push("exit") }
+    if closing is some(line) { lines.push(line) }
   }
 
   lines + @below.map(cisco_aside)
