@@ -32,6 +32,9 @@ It exits with 0 even if there are problems to clean up, with 2 for a wrong comma
 - **The folder** has a file for each device, and may have subfolders. It can mix Cisco-style `interface NAME` blocks, including IOS XR's `formal` layout, with Junos, in braces or as `set` commands. A file gets a warning if it has no such blocks, if its braces don't match, or if it has a pager's prompt that isn't erased.
 - **An ID is found** anywhere in an interface's block, in the same case, if the characters on either side of it aren't letters, digits, dashes or slashes.
 
+Some dumps can't be read for certain:
+- **Unindented blocks.** In a dump that indents no block, each runs up to the first `exit`, separator (`!` or `#` without words) or `interface` line. A nested section's `exit` ends it too, so IDs below that are missed. If an indented line or the dump's end comes first, the block has only its own line. If nothing separates it from the comments, banners or device-wide settings below it, their IDs count for it. In any other dump, and below a `formal` line, unindented lines count only if `exit` closes them. None of this gets a warning.
+
 [NOTES.md](NOTES.md) has the finer rules.
 
 ## What's proved, and what's tested

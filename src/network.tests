@@ -119,7 +119,7 @@ fn Device.name(self, at: Int) -> Text {
 
 pub fn Device.dump(self, layout: Layout) -> Text {
   lines = match layout {
-    :indented => @cisco_lines(indent: " ", closing: none)
+    :indented => @cisco_lines(indent: " ", closing: if @has_settings() { none } else { "!" })
     :flat => @cisco_lines(indent: "", closing: "exit")
     :flat_without_exit => @cisco_lines(indent: "", closing: "!")
     :formal => @formal_lines()
@@ -133,6 +133,11 @@ pub fn Device.dump(self, layout: Layout) -> Text {
   }
 
   paged.join(if @has_crlf { "\r\n" } else { "\n" })
+}
+
+// A dump with no settings has nothing to indent, so its blocks run on until they're closed.
+fn Device.has_settings(self) -> Bool {
+  @interfaces.any(interface => interface.all_settings().any(setting => setting != :blank))
 }
 
 fn Device.cisco_lines(self, indent: Str, closing: Str?) -> List<Text> {

@@ -47,6 +47,12 @@ test "a block that isn't indented runs to its exit" {
     == [("e0", "interface e0\nmtu 9\ndescription AB-1\n")]
 }
 
+test "a block with no exit takes all above its separator, unless some block is indented" {
+  block = "interface e0\n{each("snmp AB-1", "! AB-1", "banner motd ^C\n AB-1\n!\n^C")}\n"
+  expect blocks_of("{block}!\nrouter ospf 1\n area 0") == [("e0", block)]
+  expect blocks_of("{block}!\ninterface e1\n a")[0] == ("e0", "interface e0\n")
+}
+
 test "an empty block doesn't run to another section's exit" {
   between = each("!\nvlan 2", "#\nvlan 2", "vlan 2\n name x", "interface e1")
   expect blocks_of("interface e0\n{between}\nname AB-1\nexit")[0] == ("e0", "interface e0\n")

@@ -1,22 +1,38 @@
 // Blocks that begin with an `interface NAME` line, as Cisco, Arista, Huawei and others write them.
 
+// What an `interface` line says. A formal one has a setting after the name.
+data Declaration { name: Text, is_formal: Bool }
+
 // Calls `add(name, line)` for each line of each block, including its first.
 internal fn each_interface_line(lines: [Str], add: fn(Str, Str)) {
+  is_flat = not has_indented_block(lines)
   for at, line in lines {
-    name = declared_name(line) else continue
-    add(name, line)
-    for setting in body(lines[at + 1..]) { add(name, setting) }
+    declared = declaration(line) else continue
+    add(declared.name, line)
+    needs_exit = declared.is_formal or not is_flat
+    for setting in body(lines[at + 1..], needs_exit) { add(declared.name, setting) }
   }
+}
+
+fn has_indented_block(lines: [Str]) -> Bool {
+  for at, line in lines {
+    if declaration(line) is not none and not indented_body(lines[at + 1..]).is_empty() {
+      return true
+    }
+  }
+
+  false
 }
 
 // An indented `interface` line declares nothing. It refers to an interface from another section,
 // such as `router ospf`.
-fn declared_name(line: Str) -> Text? {
+fn declaration(line: Str) -> Declaration? {
   if not line.starts_with("interface") { return none }
   words = line.words().list()
   if words.size < 2 or words[0] != "interface" { return none }
   naming = words[1..].filter(word => not is_mode(word))
-  if has_setting(naming) { naming[0] } else { naming.join(" ") }
+  is_formal = has_setting(naming)
+  Declaration { name: if is_formal { naming[0] } else { naming.join(" ") }, is_formal }
 }
 
 // IOS XR's formal layout has a setting after the name, as in `Gi0/0/0/0 mtu 9000`. A name of
@@ -32,21 +48,25 @@ fn is_mode(word: Str) -> Bool {
 }
 
 // Returns the lines at the start of `following` that belong to the block above them.
-fn body(following: [Str]) -> [Str] {
+fn body(following: [Str], needs_exit: Bool) -> [Str] {
+  indented = indented_body(following)
+  if indented.is_empty() { flat_body(following, needs_exit) } else { indented }
+}
+
+fn indented_body(following: [Str]) -> [Str] {
   end = following.find_where(line => ends_indented_block(line)) else following.size
 
   // A comment below the last indented line is about whatever comes next.
-  if following[..end].find_last_where(line => is_indented(line)) is some(last) {
-    return following[..last + 1]
-  }
+  last = following[..end].find_last_where(line => is_indented(line)) else return []
+  following[..last + 1]
+}
 
-  // Some switches indent nothing, and close each block with `exit`.
-  if following.find_where(line => ends_flat_block(line)) is some(stop)
-      and following[stop].trim_end() == "exit" {
-    return following[..stop]
-  }
-
-  []
+// Unindented lines may be the device's own settings, below a block that's empty. They're taken to
+// be so if they run on into another section's indented lines, or to the dump's end.
+fn flat_body(following: [Str], needs_exit: Bool) -> [Str] {
+  end = following.find_where(line => ends_flat_block(line)) else return []
+  is_closed = if needs_exit { is_exit(following[end]) } else { not is_indented(following[end]) }
+  if is_closed { following[..end] } else { [] }
 }
 
 fn ends_indented_block(line: Str) -> Bool {
@@ -54,11 +74,13 @@ fn ends_indented_block(line: Str) -> Bool {
 }
 
 fn ends_flat_block(line: Str) -> Bool {
-  line.trim_end() == "exit"
+  is_exit(line)
     or (is_marked(line) and not is_comment(line))
     or is_indented(line)
-    or declared_name(line) is not none
+    or declaration(line) is not none
 }
+
+fn is_exit(line: Str) -> Bool { line.trim_end() == "exit" }
 
 // A marked line that says nothing, such as `!` or `#-----`, is a separator and not a comment.
 fn is_comment(line: Str) -> Bool {
