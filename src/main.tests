@@ -336,6 +336,43 @@ test "a run that fails says why, and keeps the old table" with scenarios {
   })
 }
 
+const last_table = "{header}K-1,a.cfg,Gi0/1,b.cfg,Gi0/1\n"
+
+test "an inventory with no IDs is refused, and the last table stays" with scenarios {
+  (ids, option) = each(("Site,CID\nOslo, \n", "--column CID"), (" \n", "--column CID"), ("", ""))
+  with_inputs([("a.cfg", each("interface Gi0/1\n description K-1\n", ""))], ids, () => {
+    write_file("links.csv", last_table)
+    expect run_command("{command} {option}") == refusal(2, "ids has no IDs")
+    expect read_file("links.csv") == last_table
+  })
+}
+
+test "a folder with no interfaces is refused after its warnings" with scenarios {
+  with_inputs([("a.cfg", ""), ("b.cfg", "% Authorization failed.\n")], "K-1\n", () => {
+    write_file("links.csv", last_table)
+    expect run_command(command) == CommandResult {
+      exit_code: 2,
+      stderr: """
+        circuit-links: warning: a.cfg has no interface blocks
+        circuit-links: warning: b.cfg has no interface blocks
+        circuit-links: configs has no interfaces
+
+        """,
+    }
+
+    expect read_file("links.csv") == last_table
+  })
+}
+
+test "a run that has IDs and interfaces but no links replaces the table" with scenarios {
+  with_inputs([("a.cfg", "interface Gi0/1\n")], "K-1\n", () => {
+    write_file("links.csv", last_table)
+    expect run_command(command)
+      == CommandResult { stdout: report(["never found  K-1"], interfaces: 1, linked: 0) }
+    expect read_file("links.csv") == header
+  })
+}
+
 test "an --out below a file is output that can't be written" with scenarios {
   with_tool(() => {
     expect run_command("configs ids -o ids/links.csv")
