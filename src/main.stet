@@ -73,6 +73,15 @@ fn run(options: Options) {
     out == options.out.path() and is_output_an_input(options) returned false
   }
 
+  // A table is only saved if there were IDs to look for, and interfaces to look in.
+  claim before save_table(_, _) {
+    any read_inventory(_) returned listed { not listed.is_empty() }
+      and any configs.search_folder(_, _, _) returned found { not found.mentions.is_empty() }
+  }
+
+  // A run that's refused leaves the last table as it was, and prints no report.
+  claim if fails Failure.bad_input(_) { save_table never called and print_report never called }
+
   // The table and the report are both made from this inventory and this folder's search.
   claim if succeeds {
     any read_inventory(given) returned listed {

@@ -255,8 +255,17 @@ test "a drawn network gets a plain model's table and report" (
       for (name, ids) in device.planted() { ports.push(Port { device: "r{at}", name, ids }) }
     }
 
-    (links, problem_lines, counts) = modeled(Set.of(listed).keys(), ports)
+    write_file("links.csv", "old")
     result = run_command(command)
+    if listed.is_empty() or ports.is_empty() {
+      reason = if listed.is_empty() { "ids has no IDs" } else { "configs has no interfaces" }
+      expect (result.exit_code, result.stdout) == (2, "")
+      expect result.stderr.ends_with("circuit-links: {reason}\n")
+      expect read_file("links.csv") == "old"
+      return
+    }
+
+    (links, problem_lines, counts) = modeled(Set.of(listed).keys(), ports)
     lines = result.stdout.lines().filter(line => line != "")
     expect result.exit_code == 0
     expect read_file("links.csv") == links
