@@ -5,7 +5,6 @@
 - **Can a setting follow a name of several words?** We've seen no device that writes one there, and nothing says where such a name ends. So `interface ethernet 1/1 description K-1` is all name, and so is `interface Gi0/1 802.1x K-1`, whose setting doesn't begin with a letter. Two such lines for one port are two interfaces, which could be linked.
 - **Should two devices in one file be refused?** They're one device, and their ports of the same name are one interface, with no warning.
 - **Where does a banner end if its closing delimiter was lost?** We take the next such delimiter if it ends a line, as the one that opens a later banner does. The interfaces between them are then missed, with no warning. So are those below a one-line ASA banner that begins with a symbol, if that symbol next appears at the end of a line. We could warn about every banner that has an `interface` line.
-- **Should an empty folder or inventory be refused?** We accept both, and replace the table with one that has no links.
 
 ## Rules that must always hold
 1. An ID is found only where the characters on either side of it aren't letters, digits, dashes or slashes.
@@ -16,6 +15,7 @@
 6. Every ID in the inventory is reported exactly once: as linked, as single, as flagged or as never found.
 7. A run never changes the dumps or the inventory.
 8. No interface is linked to itself, however many lines declare it.
+9. A refused run leaves the last table as it was.
 
 ## Other rules
 - Letters, digits and dashes are those of any script, such as `é` and `–`. The only slash is `/`. A combining accent doesn't join on to an ID, and nor does a Windows-1252 dash or letter such as `Š`, whose byte is a control character in Latin-1.
@@ -26,6 +26,7 @@
 - An ID in a comment counts inside a block, and not between blocks. In Junos, a `/* … */` on a line of its own belongs to the port or unit below it.
 - Spaces around an inventory ID are dropped, blank entries are skipped, and an ID that's listed twice is one circuit.
 - A CSV inventory may be separated by commas, semicolons, tabs or bars, whichever gives its first row the named column, and `--column` ignores case. A row with more or fewer cells than the first is refused, and so is an ID with a line break in it. Without `--column`, a first line that has one of those separators gets a warning.
+- If the inventory has no IDs and the folder no interfaces, it's the inventory that's reported. A blank file has no IDs, even with `--column`. Warnings about the folder's files come before its refusal. A run with IDs and interfaces but no links succeeds.
 - Files are UTF-8, or UTF-16 with a byte-order mark. A line that isn't valid UTF-8 is read as Latin-1, and a byte-order mark at the start of any line is dropped. A pager's `--More--`, `---- More ----` or `<--- More --->` prompt, with the codes that highlight and erase it, is ignored. One that runs on into its line with no such codes gets a warning.
 - A device is named by its file's path below the folder. Two files with the same hostname are two devices, and get a warning.
 - Hidden files and folders are skipped, and so is the inventory if it's in the folder. Symbolic links and special files are skipped with a warning. A dump that can't be read fails the run, and the old table stays.

@@ -25,7 +25,7 @@ And out/links.csv holds:
     circuit_id,device_a,interface_a,device_b,interface_b
     NX-1001,bergen-r1.conf,ge-0/0/0,oslo-r1.cfg,GigabitEthernet0/1
 
-It exits with 0 even if there are problems to clean up, with 2 for a wrong command line or input that it can't read, and with 3 if it can't write its output.
+It exits with 0 even if there are problems to clean up, with 2 for a wrong command line or input that it can't read, and with 3 if it can't write its output. An inventory with no IDs, or a folder with no interfaces, is likely a failed export, so it's refused with 2 as well, and the last table stays.
 
 ## Input
 - **The inventory** has an ID on each line. With `--column NAME`, it's a CSV table whose first row names the columns.
@@ -46,6 +46,7 @@ Proved, for a run that finishes:
 - **The table.** The CSV writer is given the header, then a row for each linked ID with its two ends, and nothing else.
 - **The report.** Every other ID has exactly one problem line, which begins with its status and the ID. So does each interface with two or more IDs, whose line begins with its name. There are no other problem lines, and no name can break a line in two. Each count is beside its own label.
 - **The run.** The table that's passed on to be saved and the report that's printed are those of this inventory and this folder. No file is written but `--out`.
+- **Refusals.** No table is saved unless the inventory has an ID and the folder has an interface. A run that refuses its input saves nothing, and prints no report. The exit code and the message are only tested.
 
 Checked on every run:
 - An ID that the search reports really is in the text, or else the run stops.

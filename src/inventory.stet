@@ -39,7 +39,9 @@ pub fn looks_like_table(text: Str) -> Bool {
 // Reads the IDs in one column of a CSV table, whose first row names the columns.
 pub fn from_table(text: Str, column_name: Str) -> Set<Text> {
   var reader = csv.reader(text, separator_of(text, column_name))
-  if not reader.next() { fail Problem.no_such_column(column_name) }
+
+  // A blank file has no IDs, and it would mislead to blame the column's name.
+  if unicode.trim(text).is_empty() or not reader.next() { return Set() }
   width = reader.row.size
   column = find_column(reader.row, column_name)
 

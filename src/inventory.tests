@@ -12,7 +12,7 @@ test "a table's IDs come from the named column, whatever its separator" {
 
 expect from_table("id\nA\nB", "id").keys() == ["A", "B"]
 expect from_table("id\nA;1\nA;2", "id").keys() == ["A;1", "A;2"]
-expect from_table("", "id") fails Problem.no_such_column("id")
+expect from_table("", "id").is_empty()
 expect from_table("a,b\n1,2", "id") fails Problem.no_such_column("id")
 expect from_table("id,ID\n1,2", "id") fails Problem.repeated_column("id")
 expect from_table("site,id\na,1\nb,c,2", "id") fails Problem.wrong_cell_count(3)

@@ -102,6 +102,10 @@ fn run(options: Options) {
   }
 
   ids = read_inventory(options)
+  if ids.is_empty() {
+    fail Failure.bad_input("{options.inventory.text()} has no IDs")
+  }
+
   finder = Finder(ids) catch _ {
     fail Failure.bad_input("the inventory is too large to search")
   }
@@ -121,6 +125,10 @@ fn run(options: Options) {
   }
 
   for warning in findings.warnings { warn(warning) }
+  if findings.mentions.is_empty() {
+    fail Failure.bad_input("{options.configs.text()} has no interfaces")
+  }
+
   traced = circuits.trace_circuits(ids, findings.mentions)
   save_table(options.out.path(), link_table.render(traced))
   print_report(problems.render(traced, findings.mentions))
