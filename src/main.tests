@@ -212,6 +212,23 @@ test "a nested exit ends a block, and an indented dump's empty block stays empty
   })
 }
 
+test "a banner that runs on over an interface gets a warning" with scenarios {
+  (opening, closing) = each(
+    ("banner motd ^C\nAuthorised use only", "banner login ^C\nWelcome\n^C"),
+    ("banner motd * Authorised use only", "snmp-server contact *"),
+  )
+  hidden = "interface Gi0/1\n description K-1\n!"
+  cut = "{opening}\n{hidden}\n{closing}\ninterface Gi0/2\n description K-2\n!\n"
+  with_inputs([("cut.cfg", cut)], "K-1\nK-2\n", () => {
+    problem_lines = ["single       K-2: cut.cfg Gi0/2", "never found  K-1"]
+    expect run_command(command) == CommandResult {
+      stdout: report(problem_lines, interfaces: 1, linked: 0),
+      stderr: "circuit-links: warning: cut.cfg has an interface line inside a banner, "
+        + "so interfaces may be missed\n",
+    }
+  })
+}
+
 data Port { device: Text, name: Text, ids: List<Id> }
 
 // Works out the table, the problem lines and the counts from SPEC.md, one ID at a time.
