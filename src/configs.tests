@@ -1,10 +1,12 @@
 import file_details
 import system { FakeDisk }
-import ./network { Device, Layout, Prompt, spelled }
+import ./network { Delimiter, Device, Layout, Prompt, cisco_banner, spelled }
 
 with Fs, Disk, FileInfo, FileControl = FakeDisk.new()
 
 const every_id = List.filled_by(12, id => "AB-{id}")
+
+const banner_warning = "r1 has an interface line inside a banner, so interfaces may be missed"
 
 test "each interface gets the IDs that were put on it, and no others" (device: Device) {
   for layout in Layout.all {
@@ -12,8 +14,11 @@ test "each interface gets the IDs that were put on it, and no others" (device: D
     findings = search_folder("configs", "ids", Finder(Set.of(every_id)))
     expect findings.mentions.map((interface, ids) => (interface.name, ids))
       == device.planted().map(((name, ids)) => (name, Set.of(ids.map(spelled))))
-    expect findings.warnings
-      == if device.interfaces.is_empty() { ["r1 has no interface blocks"] } else { [] }
+
+    var warnings = List<Text>()
+    if device.interfaces.is_empty() { warnings.push("r1 has no interface blocks") }
+    if device.has_interface_in_banner(layout) { warnings.push(banner_warning) }
+    expect findings.warnings == warnings
   }
 }
 
@@ -52,6 +57,18 @@ test "a prompt that isn't erased changes nothing, or else gets a warning" (
     lines[at] = "{prompt.text}{" ".repeat(Int(padding) % 16)}{lines[at]}"
     paged = search_dump(lines.join("\n"))
     expect paged.mentions == whole.mentions or paged.warnings.has(unerased_warning)
+  }
+}
+
+test "a banner that's cut anywhere hides no interface, or else gets one warning" {
+  damaged = cisco_banner(each(Delimiter.all), "interfaces are\n interface e8\ninterface")
+  later = cisco_banner(each(Delimiter.all), "Welcome")
+  for cut in 0..=damaged.size {
+    findings = search_dump("{damaged[..cut]}\ninterface e0\n a\n!\n{later}\ninterface e1\n b")
+    hides_one =
+      ["e0", "e1"].any(name => not findings.mentions.has(Interface { device: "r1", name }))
+    expect findings.warnings.count(warning => warning == banner_warning)
+      == if hides_one { 1 } else { 0 }
   }
 }
 

@@ -27,7 +27,7 @@ type Aside =
   | section(Id)
   | banner(Delimiter, FreeText, Id)
 
-type Delimiter = caret_c | control_c | hash | bang | quote | huawei | eof | asa
+pub type Delimiter = caret_c | control_c | hash | bang | quote | huawei | eof | asa
 
 // What someone might type in a description or a comment, with the marks that mean something
 // elsewhere.
@@ -92,6 +92,18 @@ pub type Network = List<Device> where it.size <= 4
 // Returns each interface's name, with the IDs that were put on it.
 pub fn Device.planted(self) -> List<(Text, List<Id>)> {
   range_of(@interfaces.size).map(at => (@name(at), @interfaces[at].ids()))
+}
+
+// Whether a banner has a line that would declare an interface outside it. Each drawn banner has
+// one, but an ASA puts its heading before every line.
+pub fn Device.has_interface_in_banner(self, layout: Layout) -> Bool {
+  @asides().any(aside => {
+    aside is :banner(delimiter, _, _) and (delimiter != :asa or layout is :braces | :set_commands)
+  })
+}
+
+fn Device.asides(self) -> List<Aside> {
+  @interfaces.flat_map(interface => interface.above) + @below
 }
 
 fn range_of(size: Int) -> List<Int> { List.filled_by(size, at => at) }
@@ -212,7 +224,7 @@ fn lookalikes(id: Id) -> Text {
 
 fn banner_text(marks: FreeText, id: Id) -> Text { "a {typed(marks)}\n{lookalikes(id)}" }
 
-fn cisco_banner(delimiter: Delimiter, text: Str) -> Text {
+pub fn cisco_banner(delimiter: Delimiter, text: Str) -> Text {
   match delimiter {
     :caret_c => "banner motd ^CC\n^_^\n{text}\n^C"
     :control_c => "banner login \u{3}Keep out\n{text}\u{3}"
