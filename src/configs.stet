@@ -68,6 +68,10 @@ pub fn search_folder(folder: Path, inventory: Path, finder: Finder) -> Findings 
       )
     }
 
+    if parsed.has_interface_in_banner {
+      warnings.push("{device} has an interface line inside a banner, so interfaces may be missed")
+    }
+
     credit(edit mentions, device, parsed.blocks, finder)
 
     // This may be a second copy of one device, or just a name such as Router that nobody changed.

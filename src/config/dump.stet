@@ -13,11 +13,12 @@ pub data Dump {
   hostname: Text?,
   has_unmatched_braces: Bool,
   has_unerased_prompt: Bool,
+  has_interface_in_banner: Bool,
 }
 
 pub fn parse(text: Str) -> Dump {
   cleaned = pager.without_prompts(text)
-  lines = split(cleaned)
+  (lines, banners) = split(cleaned)
   var blocks = Map<Text, Text>()
   indented.each_interface_line(lines, (name, line) => add_line(edit blocks, name, line))
   braces_match = junos.each_interface_line(lines, (name, line) => add_line(edit blocks, name, line))
@@ -26,6 +27,7 @@ pub fn parse(text: Str) -> Dump {
     hostname: hostname_in(lines),
     has_unmatched_braces: not braces_match,
     has_unerased_prompt: pager.has_prompt(cleaned),
+    has_interface_in_banner: banners.any(banner => banner.lines().any(indented.is_declaration)),
   }
 }
 

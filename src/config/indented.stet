@@ -16,13 +16,13 @@ internal fn each_interface_line(lines: [Str], add: fn(Str, Str)) {
 
 fn has_indented_block(lines: [Str]) -> Bool {
   for at, line in lines {
-    if declaration(line) is not none and not indented_body(lines[at + 1..]).is_empty() {
-      return true
-    }
+    if is_declaration(line) and not indented_body(lines[at + 1..]).is_empty() { return true }
   }
 
   false
 }
+
+internal fn is_declaration(line: Str) -> Bool { declaration(line) is not none }
 
 // An indented `interface` line declares nothing. It refers to an interface from another section,
 // such as `router ospf`.
@@ -77,7 +77,7 @@ fn ends_flat_block(line: Str) -> Bool {
   is_exit(line)
     or (is_marked(line) and not is_comment(line))
     or is_indented(line)
-    or declaration(line) is not none
+    or is_declaration(line)
 }
 
 fn is_exit(line: Str) -> Bool { line.trim_end() == "exit" }

@@ -16,7 +16,7 @@ fn written(line: Line, at: Int) -> Text {
   }
 }
 
-fn is_declaration(line: Line) -> Bool { line is :opening | :formal }
+fn declares(line: Line) -> Bool { line is :opening | :formal }
 
 // Whether the line at `at` is among the indented lines below the declaration at `start`.
 fn is_indented_below(lines: [Line], start: Int, at: Int) -> Bool {
@@ -29,7 +29,7 @@ fn is_indented_below(lines: [Line], start: Int, at: Int) -> Bool {
 }
 
 fn has_indented_line(lines: [Line], start: Int) -> Bool {
-  is_declaration(lines[start]) and is_indented_below(lines, start, start + 1)
+  declares(lines[start]) and is_indented_below(lines, start, start + 1)
 }
 
 // Whether the line at `at` is in the block that's declared above it, at `start`.
@@ -53,7 +53,7 @@ fn check_against_model(lines: [Line]) {
   texts = List.filled_by(lines.size, at => written(lines[at], at))
   var expected = List<(Text, Text)>(), actual = List<(Text, Text)>()
   for start, line in lines {
-    if not is_declaration(line) { continue }
+    if not declares(line) { continue }
     for at in start..lines.size {
       if at == start or is_in_block(lines, start, at) { expected.push(("e{start}", texts[at])) }
     }

@@ -10,20 +10,22 @@ type Dialect = unknown | cisco | junos
 // it.
 type Missing { eof: Bool = false, comment_end: Bool = false }
 
-internal fn split(text: Str) -> List<Str> {
-  var lines = List<Str>(), rest = text, dialect = Dialect.unknown, missing = Missing {}
+// Returns the lines, and those of them that are banners.
+internal fn split(text: Str) -> (List<Str>, List<Str>) {
+  var lines = List<Str>(), banners = List<Str>()
+  var rest = text, dialect = Dialect.unknown, missing = Missing {}
   while not rest.is_empty() {
     (line, _) = rest.cut('\n')
     dialect = dialect.after(line)
-    last_line_at = banner_end(line, rest, edit missing)
-      else comment_end(line, rest, dialect, edit missing)
-      else line.size
+    banner_end_at = banner_end(line, rest, edit missing)
+    last_line_at = banner_end_at else comment_end(line, rest, dialect, edit missing) else line.size
     end = last_line_at + rest[last_line_at..].find_or_end('\n')
     lines.push(rest[..end].trim_suffix("\r"))
+    if banner_end_at is not none { banners.push(rest[..end]) }
     rest = rest[end..].trim_prefix("\n")
   }
 
-  lines
+  (lines, banners)
 }
 
 fn Dialect.after(self, line: Str) -> Dialect {
