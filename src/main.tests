@@ -229,6 +229,17 @@ test "a banner that runs on over an interface gets a warning" with scenarios {
   })
 }
 
+test "two devices in one file are read as one, with a warning" with scenarios {
+  ports = "!\ninterface Gi0/1\n description K-1\n!\nend\n"
+  with_inputs([("two.cfg", "hostname a\n{ports}hostname b\n{ports}")], "K-1\n", () => {
+    expect run_command(command) == CommandResult {
+      stdout: report(["single       K-1: two.cfg Gi0/1"], interfaces: 1, linked: 0),
+      stderr: "circuit-links: warning: two.cfg has more than one hostname, "
+        + "but is read as one device\n",
+    }
+  })
+}
+
 data Port { device: Text, name: Text, ids: List<Id> }
 
 // Works out the table, the problem lines and the counts from SPEC.md, one ID at a time.
