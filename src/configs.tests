@@ -72,6 +72,31 @@ test "a banner that's cut anywhere hides no interface, or else gets one warning"
   }
 }
 
+table Heading | line: Str       | device: Str? {
+  cisco       | "hostname a"    | "a"
+  huawei      | "sysname a"     | "a"
+  padded      | "hostname\t a " | "a"
+  other       | "hostname b"    | "b"
+  other_sys   | "sysname c"     | "c"
+  longer      | "hostname a b"  | "a b"
+  indented    | " sysname d"    | none
+  nameless    | "hostname "     | none
+  lookalike   | "hostnames e"   | none
+}
+
+type JoinedDumps = List<(Heading, Device)> where it.size <= 4
+
+test "joined dumps get one warning just if they name several devices" (
+  joined: JoinedDumps,
+  layout: Layout,
+) {
+  dumps = joined.map(((heading, device)) => "!\n{heading.line}\n{device.dump(layout)}\n")
+  names = Set.of<Text>(joined.filter_map(((heading, _)) => heading.device.map(name => "{name}")))
+  expect search_dump(dumps.join("")).warnings.count(warning => {
+    warning == "r1 has more than one hostname, but is read as one device"
+  }) == if names.size > 1 { 1 } else { 0 }
+}
+
 test "a dump that can't be read fails the search" {
   Fs.files["configs/r1"] = copy "interface e0\n description AB-1\n".bytes
   file_details.chmod("configs/r1", 0)

@@ -203,7 +203,8 @@ fn cisco_aside(aside: Aside) -> Text {
     :comment(id) => "! was {spelled(id)}"
     :remark(marks) => "! note {typed(marks)}"
     :global(id) => "snmp-server location {spelled(id)}"
-    :section(id) => "router ospf 1\n interface ge-0/0/0\n  description {spelled(id)}"
+    :section(id) =>
+      "router isis\n hostname dynamic\n interface ge-0/0/0\n  description {spelled(id)}"
     :banner(delimiter, marks, id) => cisco_banner(delimiter, banner_text(marks, id))
   }
 }
@@ -213,6 +214,7 @@ fn lookalikes(id: Id) -> Text {
   [
     "description {spelled(id)}",
     "exit",
+    "hostname {spelled(id)}",
     "interface ge-0/0/0",
     " description {spelled(id)}",
     "set interfaces ge-0/0/0 description {spelled(id)}",
