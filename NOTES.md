@@ -3,7 +3,6 @@
 ## Open questions
 - **Is a comment at the end of an unindented block part of it?** We say yes, since the block runs up to its `exit`, separator or the next `interface` line. So in a dump that indents no block, a comment that's right above an `interface` line counts for the interface before, unless a separator or `exit` comes between. In an indented dump, it counts for neither.
 - **Can a setting follow a name of several words?** We've seen no device that writes one there, and nothing says where such a name ends. So `interface ethernet 1/1 description K-1` is all name, and so is `interface Gi0/1 802.1x K-1`, whose setting doesn't begin with a letter. Two such lines for one port are two interfaces, which could be linked.
-- **Should two devices in one file be refused?** They're one device, and their ports of the same name are one interface, with no warning.
 
 ## Rules that must always hold
 1. An ID is found only where the characters on either side of it aren't letters, digits, dashes or slashes.
@@ -27,7 +26,7 @@
 - A CSV inventory may be separated by commas, semicolons, tabs or bars, whichever gives its first row the named column, and `--column` ignores case. A row with more or fewer cells than the first is refused, and so is an ID with a line break in it. Without `--column`, a first line that has one of those separators gets a warning.
 - If the inventory has no IDs and the folder no interfaces, it's the inventory that's reported. A blank file has no IDs, even with `--column`. Warnings about the folder's files come before its refusal. A run with IDs and interfaces but no links succeeds.
 - Files are UTF-8, or UTF-16 with a byte-order mark. A line that isn't valid UTF-8 is read as Latin-1, and a byte-order mark at the start of any line is dropped. A pager's `--More--`, `---- More ----` or `<--- More --->` prompt, with the codes that highlight and erase it, is ignored. One that runs on into its line with no such codes gets a warning.
-- A device is named by its file's path below the folder. Two files with the same hostname are two devices, and get a warning.
+- A device is named by its file's path below the folder. Two files with the same hostname are two devices, and get a warning. A file whose unindented `hostname` or `sysname` lines give two different names gets one warning, and the exit code stays the same. The spaces around a name don't matter, and its case does.
 - Hidden files and folders are skipped, and so is the inventory if it's in the folder. Symbolic links and special files are skipped with a warning. A dump that can't be read fails the run, and the old table stays.
 - A Cisco-style block is an unindented `interface` line and the indented lines below it. A separator, which is an unindented `!` or `#` without words, ends it. With words, that's a comment, and is in the block if more indented lines of the block follow.
 - A block with no indented lines runs up to the first `exit`, separator or `interface` line, and has every line above that one, even a comment or a banner. If an indented line or the dump's end comes first, it has only its own line. So it does if what ends it isn't `exit`, and either another block in the dump has an indented line or its `interface` line has a setting after the name.

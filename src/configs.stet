@@ -72,6 +72,10 @@ pub fn search_folder(folder: Path, inventory: Path, finder: Finder) -> Findings 
       warnings.push("{device} has an interface line inside a banner, so interfaces may be missed")
     }
 
+    if parsed.has_several_hostnames {
+      warnings.push("{device} has more than one hostname, but is read as one device")
+    }
+
     credit(edit mentions, device, parsed.blocks, finder)
 
     // This may be a second copy of one device, or just a name such as Router that nobody changed.

@@ -11,6 +11,7 @@ import ./pager
 pub data Dump {
   blocks: Map<Text, Text>,
   hostname: Text?,
+  has_several_hostnames: Bool,
   has_unmatched_braces: Bool,
   has_unerased_prompt: Bool,
   has_interface_in_banner: Bool,
@@ -25,6 +26,7 @@ pub fn parse(text: Str) -> Dump {
   Dump {
     blocks,
     hostname: hostname_in(lines),
+    has_several_hostnames: Set.of(lines.filter_map(unindented_hostname)).size > 1,
     has_unmatched_braces: not braces_match,
     has_unerased_prompt: pager.has_prompt(cleaned),
     has_interface_in_banner: banners.any(banner => banner.lines().any(indented.is_declaration)),
@@ -40,6 +42,13 @@ fn hostname_in(lines: [Str]) -> Text? {
   }
 
   none
+}
+
+// An indented line may be another section's setting, as `hostname dynamic` is of `router isis`.
+fn unindented_hostname(line: Str) -> Text? {
+  if not (line.starts_with("hostname") or line.starts_with("sysname")) { return none }
+  words = line.words().list()
+  if words is ["hostname" | "sysname", _, ..] { words[1..].join(" ") } else { none }
 }
 
 fn add_line(edit blocks: Map<Text, Text>, name: Str, line: Str) {
