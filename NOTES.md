@@ -13,7 +13,8 @@
 6. Every ID in the inventory is reported exactly once: as linked, as single, as flagged or as never found.
 7. A run never changes the dumps or the inventory.
 8. No interface is linked to itself, however many lines declare it.
-9. A refused run leaves the last table as it was.
+9. No line of a dump is credited to two Cisco-style interfaces.
+10. A refused run leaves the last table as it was.
 
 ## Other rules
 - Letters, digits and dashes are those of any script, such as `é` and `–`. The only slash is `/`. A combining accent doesn't join on to an ID, and nor does a Windows-1252 dash or letter such as `Š`, whose byte is a control character in Latin-1.

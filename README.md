@@ -42,6 +42,7 @@ Some dumps can't be read for certain:
 ## What's proved, and what's tested
 Proved, for a run that finishes:
 - **The inventory.** A plain list's IDs are just its lines that aren't blank, without the spaces around them.
+- **Cisco-style blocks.** Each line that's taken for an `interface` line begins a block, and no line is in two blocks. Telling those lines, and gathering the blocks by name, are only tested.
 - **Finding IDs.** An ID that's found in a block is in the inventory, and is somewhere in that block with no ASCII letter, digit, dash or slash next to it. An ID that has other ASCII characters or the block's edge on both sides is found, unless it's inside a longer one that's found and begins with it, and no prefix of it counts anywhere inside it. That last sentence supposes that the library's search reports every occurrence.
 - **Crediting them.** Every regular file in the folder's listing is read, unless it's hidden or is the inventory. Each block that its dump is split into becomes an interface of that device, and an interface has just the IDs that are found in its own block.
 - **Statuses.** Every inventory ID gets exactly one. It's never found, single, linked or flagged as it's on none, one, two or more interfaces, and the status names just those interfaces. So a link joins exactly two distinct interfaces, and an ID that was found on more than two is in no link.
@@ -55,7 +56,7 @@ Checked on every run:
 - `--out` isn't the inventory or among the dumps, even by a link. It's proved that this check comes before the save, and the check itself is tested.
 
 Only tested:
-- Splitting a dump into blocks. Drawn networks are written out in each layout, with comments, banners, annotations and pager prompts, and the whole output is compared with what was put in them. These dumps and the hand-written ones aren't exports from real devices.
+- The rest of splitting a dump into blocks: where each ends, and what it's named. So it's only tested that a port that's declared on several lines is one interface, and can't be linked to itself. Mixes of Cisco-style lines are compared with a plain model. Drawn networks are written out in each layout, with comments, banners, annotations and pager prompts, and the whole output is compared with what was put in them. These dumps and the hand-written ones aren't exports from real devices.
 - That the search reports every occurrence of every ID, and how neighbors outside ASCII are treated. Both are compared with a plain search on generated text.
 - That the saved file holds the table, listing the folder, which files count as hidden, decoding their text, reading a CSV inventory, and the warnings.
 - The table's quoting, the lining up of the counts, and the rest of each problem line: the interfaces after an ID, or the IDs after an interface.

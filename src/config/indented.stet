@@ -3,15 +3,43 @@
 // What an `interface` line says. A formal one has a setting after the name.
 data Declaration { name: Text, is_formal: Bool }
 
+// A block has the lines in `start..end`.
+data Block { name: Text, start: Int, end: Int }
+
 // Calls `add(name, line)` for each line of each block, including its first.
 internal fn each_interface_line(lines: [Str], add: fn(Str, Str)) {
-  is_flat = not has_indented_block(lines)
-  for at, line in lines {
-    declared = declaration(line) else continue
-    add(declared.name, line)
-    needs_exit = declared.is_formal or not is_flat
-    for setting in body(lines[at + 1..], needs_exit) { add(declared.name, setting) }
+  for block in blocks_in(lines) {
+    for line in lines[block.start..block.end] { add(block.name, line) }
   }
+}
+
+fn blocks_in(lines: [Str]) -> List<Block> {
+  // No line is in two blocks.
+  claim every later in 0..result.size {
+    every earlier in 0..later { result[earlier].end <= result[later].start }
+  }
+
+  // Each line that declares an interface begins a block, and no other line does.
+  claim every at in 0..lines.size {
+    is_declaration(lines[at]) == any block in result { block.start == at }
+  }
+
+  claim every block in result { 0 <= block.start < block.end <= lines.size }
+
+  is_flat = not has_indented_block(lines)
+  var blocks = List<Block>()
+  for start, line in lines {
+    invariant every block in blocks {
+      block.start < start
+        and every at in block.start + 1..block.end { not is_declaration(lines[at]) }
+    }
+
+    declared = declaration(line) else continue
+    settings = body(lines[start + 1..], needs_exit: declared.is_formal or not is_flat)
+    blocks.push(Block { name: declared.name, start, end: start + 1 + settings.size })
+  }
+
+  blocks
 }
 
 fn has_indented_block(lines: [Str]) -> Bool {
@@ -49,6 +77,9 @@ fn is_mode(word: Str) -> Bool {
 
 // Returns the lines at the start of `following` that belong to the block above them.
 fn body(following: [Str], needs_exit: Bool) -> [Str] {
+  claim result.size <= following.size
+  claim every at in 0..result.size { not is_declaration(following[at]) }
+
   indented = indented_body(following)
   if indented.is_empty() { flat_body(following, needs_exit) } else { indented }
 }
