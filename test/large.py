@@ -30,14 +30,22 @@ def description(index):
 def dump(device):
     ports = [(interfaces[i][1], description(i)) for i in range(device * PORTS, (device + 1) * PORTS)]
     outside = rng.choice(ids)
-    if device % 3 == 0:
+    if device % 5 == 0:
         filler = " switchport trunk allowed vlan add 10,20,30\n" * 12
         blocks = [f"interface {name}\n description {text}\n{filler}!\n" for name, text in ports]
         return "".join(blocks) + f"router bgp 1\n neighbor 10.0.0.1 description {outside}\n"
-    if device % 3 == 1:
+    if device % 5 == 1:
         filler = "    unit 0 {\n" + "      address 10.0.0.1/30;\n" * 12 + "    }\n"
         blocks = [f'  {name} {{\n    description "{text}";\n{filler}  }}\n' for name, text in ports]
         return "interfaces {\n" + "".join(blocks) + f"}}\nsnmp {{\n  location {outside};\n}}\n"
+    if device % 5 == 2:
+        filler = "switchport trunk allowed vlan add 10,20,30\n" * 12
+        blocks = [f"interface {name}\ndescription {text}\n{filler}" for name, text in ports]
+        return "".join(blocks) + f"!\nsnmp-server location {outside}\n"
+    if device % 5 == 3:
+        lines = [f"interface {name} {setting}\n" for name, text in ports
+                 for setting in [f"description {text}", f"service-policy {text}"] + ["mtu 9000"] * 11]
+        return "".join(lines) + f"snmp-server location {outside}\n!\n"
     lines = [f'set interfaces {name} description "{text}"\n' for name, text in ports]
     return "".join(lines) + f"set snmp location {outside}\n"
 

@@ -28,7 +28,8 @@ check("interfaces { e0 {" + "a;" * 200_000 + " " * 400_000)
 # Each thing that the parsers look for, over and over, in each place where they look for it.
 LINES = ["", " a", "a", "! a", "!", "exit", "interface e1", "set interfaces e1 a", "interfaces {",
          "a {", "}", "/* a */", "/* **", "*/ /*", "a; /* **", "banner motd a", "banner motd ^C a",
-         "banner motd\na", "banner motd\nEOF a", 'message "\\"', " --More-- a"]
+         "banner motd\na", "banner motd\nEOF a", 'message "\\"', " --More-- a", "interface e1 a",
+         "interface e1\na", "banner motd ^C\ninterface e1", "hostname a"]
 PIECES = ["a;", "{", "}", "/**/", "/* ", '"', '\\"', "# ", "motd ", "\x1b[K ", "\b"]
 for above in ["", "interface e0\n", "interfaces {\n e0 {\n"]:
     for line in LINES:
