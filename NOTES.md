@@ -30,7 +30,7 @@
 - A device is named by its file's path below the folder. Two files with the same hostname are two devices, and get a warning. A file whose unindented `hostname` or `sysname` lines give two different names gets one warning, and the exit code stays the same. The spaces around a name don't matter, and its case does.
 - Hidden files and folders are skipped, and so is the inventory if it's in the folder. Symbolic links and special files are skipped with a warning. A dump that can't be read fails the run, and the old table stays.
 - A Cisco-style block is an unindented `interface` line and the indented lines below it. A separator, which is an unindented `!` or `#` without words, ends it. With words, that's a comment, and is in the block if more indented lines of the block follow.
-- A block with no indented lines runs up to the first `exit`, separator or `interface` line, and has every line above that one, even a comment or a banner. If an indented line or the dump's end comes first, it has only its own line. So it does if what ends it isn't `exit`, and either another block in the dump has an indented line or its `interface` line has a setting after the name.
+- A block with no indented lines runs up to the first `exit`, separator or `interface` line, and has every line above that one, even a comment or a banner. If an indented line or the dump's end comes first, it has only its own line. In a dump where some block has an indented line, and below an `interface` line that has a setting after its name, unindented lines count only if `exit` is what ends them.
 - The words `point-to-point`, `multipoint`, `l2transport` and `preconfigure` are never part of a name. Leaving those aside, if the first word after `interface` has a digit and the next begins with an ASCII letter, the first is the name and the rest is a setting in its block, as in IOS XR's `formal` layout. Otherwise all the words are one name, such as `ethernet 1/1` or `range Gi0/1 - 4`.
 - Nothing in a banner is taken for a setting. A banner is a `banner`, Huawei's `header`, or Junos's login `message` or `announcement`, up to the line that its delimiter ends, or Arista's `EOF`. Except in a `header`, `\"` doesn't close a quoted one. One that's never closed is read as ordinary lines. One that lost its closing delimiter runs to the next such delimiter, if that ends a line. A file gets one warning if any of its banners has a line that would declare a Cisco-style interface outside it, and the exit code stays the same.
 - Only Junos has `/* … */` comments. In a Cisco-style dump, those marks are ordinary text.

@@ -34,6 +34,7 @@ It exits with 0 even if there are problems to clean up, with 2 for a wrong comma
 
 Some dumps can't be read for certain:
 - **Unindented blocks.** In a dump that indents no block, each runs up to the first `exit`, separator (`!` or `#` without words) or `interface` line. A nested section's `exit` ends it too, so IDs below that are missed. If an indented line or the dump's end comes first, the block has only its own line. If nothing separates it from the comments, banners or device-wide settings below it, their IDs count for it. In any other dump, and below a `formal` line, unindented lines count only if `exit` closes them. None of this gets a warning.
+- **A setting on an `interface` line** is told from the name only if the name is one word with a digit, and the setting begins with an ASCII letter. So `interface ethernet 1/1 mtu 9000` is all name, and isn't the same interface as `ethernet 1/1`.
 - **Damaged banners.** A banner that lost its closing delimiter runs on to the next one that ends a line, and so can a one-line ASA banner that begins with a symbol. The interfaces in between are missed. The file gets a warning if a banner has a Cisco-style `interface` line, even a banner that's sound. There's none for Junos's interfaces that are hidden in this way.
 - **Several devices in one file** are read as one, so their ports of the same name are one interface. The file gets a warning if its unindented `hostname` or `sysname` lines, outside banners, give two different names. There's none if the devices have the same name, or give theirs on an indented line or by Junos's `host-name`.
 
