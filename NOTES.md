@@ -1,8 +1,7 @@
 # Notes
 
 ## Open questions
-- **Is a comment at the end of an unindented block part of it?** We say yes, since the block runs up to its `exit`, separator or the next `interface` line. So in a dump that indents no block, a comment that's right above an `interface` line counts for the interface before, unless a separator or `exit` comes between. In an indented dump, it counts for neither.
-- **Can a setting follow a name of several words?** We've seen no device that writes one there, and nothing says where such a name ends. So `interface ethernet 1/1 description K-1` is all name, and so is `interface Gi0/1 802.1x K-1`, whose setting doesn't begin with a letter. Two such lines for one port are two interfaces, which could be linked.
+None.
 
 ## Rules that must always hold
 1. An ID is found only where the characters on either side of it aren't letters, digits, dashes or slashes.
@@ -31,7 +30,9 @@
 - Hidden files and folders are skipped, and so is the inventory if it's in the folder. Symbolic links and special files are skipped with a warning. A dump that can't be read fails the run, and the old table stays.
 - A Cisco-style block is an unindented `interface` line and the indented lines below it. A separator, which is an unindented `!` or `#` without words, ends it. With words, that's a comment, and is in the block if more indented lines of the block follow.
 - A block with no indented lines runs up to the first `exit`, separator or `interface` line, and has every line above that one, even a comment or a banner. If an indented line or the dump's end comes first, it has only its own line. In a dump where some block has an indented line, and below an `interface` line that has a setting after its name, unindented lines count only if `exit` is what ends them.
+- A comment at the end of an unindented block is part of it. So in a dump that indents no block, a comment that's right above an `interface` line counts for the interface before, unless a separator or `exit` comes between. In an indented dump, it counts for neither.
 - The words `point-to-point`, `multipoint`, `l2transport` and `preconfigure` are never part of a name. Leaving those aside, if the first word after `interface` has a digit and the next begins with an ASCII letter, the first is the name and the rest is a setting in its block, as in IOS XR's `formal` layout. Otherwise all the words are one name, such as `ethernet 1/1` or `range Gi0/1 - 4`.
+- No setting follows a name of several words. So `interface ethernet 1/1 description K-1` is all name, and so is `interface Gi0/1 802.1x K-1`, whose setting doesn't begin with a letter. Two such lines for one port are two interfaces, which can be linked.
 - Nothing in a banner is taken for a setting. A banner is a `banner`, Huawei's `header`, or Junos's login `message` or `announcement`, up to the line that its delimiter ends, or Arista's `EOF`. Except in a `header`, `\"` doesn't close a quoted one. One that's never closed is read as ordinary lines. One that lost its closing delimiter runs to the next such delimiter, if that ends a line. A file gets one warning if any of its banners has a line that would declare a Cisco-style interface outside it, and the exit code stays the same.
 - Only Junos has `/* … */` comments. In a Cisco-style dump, those marks are ordinary text.
 - In Junos, only ports in the top-level `interfaces` count, even inactive ones, and not ranges, groups or logical systems. A port's name has a digit, or is `irb`, `vlan` or `vme`. Unit 0 is part of its port, and any other unit is a subinterface, such as `ge-0/0/0.10`. If that section's braces don't match, as in a dump that was cut short, the file gets a warning.
