@@ -14,6 +14,8 @@ None.
 8. No interface is linked to itself, however many lines declare it.
 9. No line of a dump is credited to two Cisco-style interfaces.
 10. A refused run leaves the last table as it was.
+11. `--near-misses` only adds its own lines and counts. The table, the rest of the report, the warnings and the exit code are the same without it.
+12. Every near miss quotes text that is really in that interface's description, and some of that text spells the ID.
 
 ## Other rules
 - Letters, digits and dashes are those of any script, such as `é` and `–`. The only slash is `/`. A combining accent doesn't join on to an ID, and nor does a Windows-1252 dash or letter such as `Š`, whose byte is a control character in Latin-1.
@@ -40,3 +42,14 @@ None.
 - An interface with several IDs still takes part in each one's link.
 - IDs are listed in the inventory's order, and interfaces by file name and then in the dump's order.
 - In the table, a cell that a spreadsheet would run as a formula gets a `'` in front. In the report, control characters are replaced.
+
+### Near misses
+- A text spells an ID if both have the same letters and digits in the same order. All other characters are ignored, and so is the case of ASCII letters. `O` counts as `0`, and `I` and `L` as `1`.
+- On each line of a block, the description is the text after the first word `description`, up to the end of the line, or of the statement in Junos's braces. So a comment after that statement's `;` isn't part of it, but one on a Cisco-style line or a `set` command is.
+- That word is in lower case, with a space, a tab or the line's edge on each side. It counts on any line of the block, even in a comment, so `! description nx 1001` has a description and `!description nx 1001` has none. Junos's statements that share a line count as a line each.
+- A near miss is a stretch of one description that spells an ID, begins and ends with a letter or digit, and has no letter or digit directly on either side. A dash or a slash may be next to it.
+- A stretch doesn't count if it is, or lies within, a found mention of any inventory ID. With `AB-3004` and `AB-300-4` both listed, the text `AB-3004` is no near miss, and `ab3004` is one for each.
+- Nor does it count if it lies within a longer such stretch for any inventory ID, whatever that ID's status. With `NX-200` and `NX-200-2` both listed, `nx-200-2` is a near miss only of the second.
+- Only an ID that's single or never found, and has at least five letters and digits, gets near misses. It gets none on the interface where it's found.
+- Directly below an ID's problem line, there's a line for each interface that has a near miss of it. It quotes the first one in the block as it was typed, with the letters, digits, dashes and slashes that run on from it, up to 20 characters on each side. A character is a Unicode code point.
+- The counts end with `IDs with near misses` and `with two ends if corrected`, even when they're 0. The second is those whose found and near-miss interfaces come to exactly two.
