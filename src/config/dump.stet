@@ -1,15 +1,19 @@
 // Splits a device's configuration dump into interface blocks.
 pub module
 
+import text_search { Span }
+import ./descriptions { spans_in }
 import ./indented
 import ./junos
 import ./lines { split }
 import ./pager
 
 // `blocks` has each interface's lines by its name, in the dump's order. An interface that's
-// declared twice is still one interface, so that it can't be linked to itself.
+// declared twice is still one interface, so that it can't be linked to itself. `descriptions` says
+// where they are in each block that has any, if they were asked for.
 pub data Dump {
   blocks: Map<Text, Text>,
+  descriptions: Map<Text, List<Span>>,
   hostname: Text?,
   has_several_hostnames: Bool,
   has_unmatched_braces: Bool,
@@ -17,14 +21,16 @@ pub data Dump {
   has_interface_in_banner: Bool,
 }
 
-pub fn parse(text: Str) -> Dump {
+pub fn parse(text: Str, with_descriptions: Bool = false) -> Dump {
   cleaned = pager.without_prompts(text)
   (lines, banners) = split(cleaned)
-  var blocks = Map<Text, Text>()
-  indented.each_interface_line(lines, (name, line) => add_line(edit blocks, name, line))
-  braces_match = junos.each_interface_line(lines, (name, line) => add_line(edit blocks, name, line))
+  var gathered = Gathered { with_descriptions }
+  indented.each_interface_line(lines, (name, line) => gathered.add(name, line, line.size))
+  braces_match =
+    junos.each_interface_line(lines, (name, line, end) => gathered.add(name, line, end))
   Dump {
-    blocks,
+    blocks: take gathered.blocks,
+    descriptions: take gathered.descriptions,
     hostname: hostname_in(lines),
     has_several_hostnames: Set.of(lines.filter_map(unindented_hostname)).size > 1,
     has_unmatched_braces: not braces_match,
@@ -51,6 +57,19 @@ fn unindented_hostname(line: Str) -> Text? {
   if words is ["hostname" | "sysname", _, ..] { words[1..].join(" ") } else { none }
 }
 
-fn add_line(edit blocks: Map<Text, Text>, name: Str, line: Str) {
-  blocks.get_or_insert(name, "").add("{line}\n")
+type Gathered {
+  with_descriptions: Bool,
+  blocks: Map<Text, Text> = Map(),
+  descriptions: Map<Text, List<Span>> = Map(),
+}
+
+fn Gathered.add(edit self, name: Str, line: Str, statement_end: Int) {
+  edit block = @blocks.get_or_insert(name, "")
+  if @with_descriptions {
+    for span in spans_in(line, statement_end, offset: block.size) {
+      @descriptions.get_or_insert(name, []).push(span)
+    }
+  }
+
+  block.add("{line}\n")
 }

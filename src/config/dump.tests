@@ -302,3 +302,67 @@ test "the hostname is found in each layout" {
 
 expect hostname("interface e0\n description hostname r1") is none
 expect hostname("banner motd ^C\nhostname changes need a ticket\n^C\nhostname r1") == "r1"
+
+fn descriptions_of(text: Str) -> List<Text> {
+  parsed = parse(text, with_descriptions: true)
+  expect Dump { ..parsed, descriptions: Map() } == parse(text)
+
+  var found = List<Text>()
+  for name, spans in parsed.descriptions {
+    block = parsed.blocks.get(name) else panic("a description is in no block")
+    for span in spans { found.push("{name}:{block[span.start..span.end]}") }
+  }
+
+  found
+}
+
+test "a description runs from its line's first keyword to the end, except in braces" {
+  (above, below) = each(
+    ("interface e0\n ", "\n mtu 9"),
+    ("interface e0\n service instance 1\n\t", "\r\n"),
+    ("interface e0\n", "\nmtu 9\nexit"),
+    ("interface e0\n", "\nmtu 9\n!"),
+    ("interface e0 ", "\ninterface e0 mtu 9"),
+    ("interface e0\n ! old ", ""),
+    ("set interfaces e0 ", ""),
+    ("set interfaces e0 unit 0 ", ""),
+  )
+  expect descriptions_of("{above}description é; } # description b{below}")
+    == ["e0: é; } # description b"]
+}
+
+test "only the word itself begins a description" {
+  word = each("descriptions", "port-description", "Description", "!description", "description:")
+  expect descriptions_of("interface e0\n {word} a").is_empty()
+  expect descriptions_of("interface e0\n {word} a description\tb") == ["e0:\tb"]
+}
+
+test "in braces, a description ends with its statement" {
+  after = each("", " # b", " ## description b", " /* b */", " /* b\nc */", " mtu 9;", " unit 1;")
+  expect descriptions_of("interfaces \{\n e0 \{\n  description \"a; } #\";{after}\n }\n}")
+    == [`e0: "a; } #"`]
+}
+
+test "statements that share a line have their own descriptions" {
+  expect descriptions_of(`interfaces { e0 { description a; unit 1 { description b } } } # c`)
+    == ["e0: a", "e0.1: b "]
+}
+
+test "a description in a comment of Junos's, or one that's cut short, ends with its line" {
+  text = [
+    `interfaces {`,
+    `  /* description a`,
+    `     b */`,
+    `  e0 {`,
+    `    mtu 9; /* c`,
+    `    description d; e`,
+    `    */`,
+    `    description "f; g`,
+  ]
+  expect descriptions_of(text.join("\n")) == ["e0: a", "e0: d; e", `e0: "f; g`]
+}
+
+test "an interface that's declared twice has the descriptions of both, and no others" {
+  text = "interface e0\n description a\nrouter bgp 1\n description b\ninterface e0\n description"
+  expect descriptions_of(text) == ["e0: a", "e0:"]
+}

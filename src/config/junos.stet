@@ -6,9 +6,9 @@ import ./statements
 // Only this many words of a path say which interface it's in: `interfaces PORT unit NUMBER`.
 const naming_words = 4
 
-// Calls `add(name, line)` for each line that belongs to an interface. A line that has several
-// statements is passed on in pieces. Returns whether the braces of `interfaces` match.
-internal fn each_interface_line(lines: [Str], add: fn(Str, Str)) -> Bool {
+// Calls `add(name, line, statement_end)` for each line that belongs to an interface. A line that
+// has several statements is passed on in pieces. Returns whether the braces of `interfaces` match.
+internal fn each_interface_line(lines: [Str], add: fn(Str, Str, Int)) -> Bool {
   // The words that opened each enclosing brace, while inside the top-level `interfaces`, and where
   // each section's words begin among them.
   var path = List<Str>(), sections = List<Int>()
@@ -18,7 +18,7 @@ internal fn each_interface_line(lines: [Str], add: fn(Str, Str)) -> Bool {
   var braces_match = true
   for line in lines {
     if line.starts_with("set interfaces ") {
-      if interface_at(line.words().list()[1..]) is some(name) { add(name, line) }
+      if interface_at(line.words().list()[1..]) is some(name) { add(name, line, line.size) }
       continue
     }
 
@@ -43,13 +43,13 @@ internal fn each_interface_line(lines: [Str], add: fn(Str, Str)) -> Bool {
       owner = interface_at(path)
       if statement.ending is not none {
         if owner is some(name) {
-          for annotation in annotations { add(name, annotation) }
+          for annotation in annotations { add(name, annotation, annotation.size) }
         }
 
         annotations.clear()
       }
 
-      if owner is some(name) { add(name, statement.text) }
+      if owner is some(name) { add(name, statement.text, statement.end) }
       if statement.ending == '{' { sections.push(depth) } else { path.truncate(depth) }
       if statement.ending == '}' and sections.pop() is some(outer) { path.truncate(outer) }
     }

@@ -1,8 +1,9 @@
 // Splits a line of Junos's braces into statements. A brace or a semicolon in a comment or in quotes
 // doesn't end one.
 
-// `text` includes any comment beside the statement, and `code` doesn't.
-internal data Statement { text: Str, code: Str, ending: u8? }
+// `text` includes any comment beside the statement, and `code` doesn't. `end` is where the ending
+// is in `text`, or the text's size if it has none.
+internal data Statement { text: Str, code: Str, ending: u8?, end: Int }
 
 internal fn Statement.words(self) -> List<Str> {
   @code.words().filter(word => word is not "inactive:" | "protect:" | "replace:")
@@ -22,12 +23,18 @@ internal fn split(line: Str) -> List<Statement> {
     end = if is_last { line.size } else { ending_at + 1 }
     code_at = ending_at - blanked[start..ending_at].trim_start().size
     code = line[code_at..code_at + blanked[code_at..ending_at].trim_end().size]
-    statements.push(Statement { text: line[start..end], code, ending: blanked[ending_at] })
+    statements.push(Statement {
+      text: line[start..end],
+      code,
+      ending: blanked[ending_at],
+      end: size,
+    })
+
     if is_last { return statements }
     start = end
   }
 
-  statements.push(Statement { text: line[start..], code: "", ending: none })
+  statements.push(Statement { text: line[start..], code: "", ending: none, end: line.size - start })
   statements
 }
 
