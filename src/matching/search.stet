@@ -102,6 +102,11 @@ pub fn Finder.ids_in(self, text: Str) -> Set<Text> {
   Set.of(in_order.map(mention => @ids[mention.index]))
 }
 
+// Returns where the text mentions IDs, in no particular order.
+internal fn Finder.mentions_in(self, text: Str) -> List<Match> {
+  mentions(text, @hits(text).map(hit => occurrence_of(hit, @ids)))
+}
+
 // The search says where an ID ends, and which one it is.
 data Hit { end: Int, index: Int }
 
@@ -292,8 +297,10 @@ fn stands_alone(text: Str, occurrence: Match) -> Bool {
 }
 
 // Whether a character beside an ID makes it part of something longer. An edge of the text doesn't.
-fn joins_on(neighbor: Char?) -> Bool {
+internal fn joins_on(neighbor: Char?) -> Bool {
   c = neighbor else return false
   if Int(c) < 128 { return c is 'a'..='z' | 'A'..='Z' | '0'..='9' | '-' | '/' }
-  unicode.is_letter(c) or unicode.is_digit(c) or unicode.category(c) is :dash_punctuation
+  is_letter_or_digit(c) or unicode.category(c) is :dash_punctuation
 }
+
+internal fn is_letter_or_digit(c: Char) -> Bool { unicode.is_letter(c) or unicode.is_digit(c) }
