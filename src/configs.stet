@@ -2,21 +2,29 @@
 import io
 import config/dump { Dump }
 import matching/circuits { Interface, Mentions }
+import matching/near_misses { Sighting }
 import matching/search { Finder }
+import matching/spelling { Speller }
 import ./encoding
 
 // The warnings are about files that may make the results wrong.
-pub data Findings { mentions: Mentions, warnings: List<Text> }
+pub data Findings { mentions: Mentions, sightings: List<Sighting>, warnings: List<Text> }
 
 // Each file is a device, named by its path below the folder. A dump that can't be read fails the
-// whole search, since without it a flagged ID could pass for a link.
-pub fn search_folder(folder: Path, inventory: Path, finder: Finder) -> Findings {
+// whole search, since without it a flagged ID could pass for a link. There are only sightings if
+// there's a speller.
+pub fn search_folder(
+  folder: Path,
+  inventory: Path,
+  finder: Finder,
+  speller: read Speller? = none,
+) -> Findings {
   // Every file that isn't hidden is read, apart from the inventory.
   claim if succeeds {
     any io.walk(walked, _, _) returned entries {
       walked == folder and every entry in entries {
         if entry.stat.kind is :file and not is_hidden(entry.name) {
-          io.is_same_file(entry.path, inventory) returned true or read_dump(entry) returned _
+          io.is_same_file(entry.path, inventory) returned true or read_dump(entry, _) returned _
         }
       }
     }
@@ -24,13 +32,15 @@ pub fn search_folder(folder: Path, inventory: Path, finder: Finder) -> Findings 
 
   // No block of a dump is left out.
   claim if succeeds {
-    every read_dump(entry) returned parsed { has_each_block(result.mentions, entry.name, parsed) }
+    every read_dump(entry, _) returned parsed {
+      has_each_block(result.mentions, entry.name, parsed)
+    }
   }
 
   // An interface has just the IDs of its own block, in its own device's dump.
   claim if succeeds {
     every interface, ids in result.mentions {
-      any read_dump(entry) returned parsed {
+      any read_dump(entry, _) returned parsed {
         entry.name == interface.device
           and parsed.blocks.get(interface.name) is some(block)
           and identical(ids, finder.ids_in(block))
@@ -38,13 +48,13 @@ pub fn search_folder(folder: Path, inventory: Path, finder: Finder) -> Findings 
     }
   }
 
-  var mentions: Mentions = Map(), warnings = List<Text>()
+  var mentions: Mentions = Map(), sightings = List<Sighting>(), warnings = List<Text>()
   var device_by_hostname = Map<Text, Text>()
   listing = io.walk(folder, below => not is_hidden(below))
   for at, entry in listing {
     invariant every earlier in listing[..at] {
       if earlier.stat.kind is :file and not is_hidden(earlier.name) {
-        io.is_same_file(earlier.path, inventory) returned true or read_dump(earlier) returned _
+        io.is_same_file(earlier.path, inventory) returned true or read_dump(earlier, _) returned _
       }
     }
 
@@ -56,7 +66,7 @@ pub fn search_folder(folder: Path, inventory: Path, finder: Finder) -> Findings 
     }
 
     if io.is_same_file(entry.path, inventory) { continue }
-    parsed = read_dump(entry)
+    parsed = read_dump(entry, with_descriptions: speller is not none)
     if parsed.blocks.is_empty() { warnings.push("{device} has no interface blocks") }
     if parsed.has_unmatched_braces {
       warnings.push("{device} has braces that don't match, so some interfaces may be missed")
@@ -77,6 +87,7 @@ pub fn search_folder(folder: Path, inventory: Path, finder: Finder) -> Findings 
     }
 
     credit(edit mentions, device, parsed.blocks, finder)
+    if speller is some(given) { sightings += sightings_in(parsed, device, given, finder) }
 
     // This may be a second copy of one device, or just a name such as Router that nobody changed.
     hostname = parsed.hostname else continue
@@ -88,21 +99,21 @@ pub fn search_folder(folder: Path, inventory: Path, finder: Finder) -> Findings 
     }
   }
 
-  Findings { mentions, warnings }
+  Findings { mentions, sightings, warnings }
 }
 
 spec fn has_each_block(mentions: Mentions, device: Text, parsed: Dump) -> Bool {
   every name, _ in parsed.blocks { mentions.has(Interface { device, name }) }
 }
 
-fn read_dump(entry: io.WalkEntry) -> Dump {
+fn read_dump(entry: io.WalkEntry, with_descriptions: Bool) -> Dump {
   claim if succeeds {
     any io.read(path, _) returned bytes {
-      path == entry.path and result == dump.parse(encoding.decode(bytes))
+      path == entry.path and result == dump.parse(encoding.decode(bytes), with_descriptions)
     }
   }
 
-  dump.parse(encoding.decode(io.read(entry.path)))
+  dump.parse(encoding.decode(io.read(entry.path)), with_descriptions)
 }
 
 // Gives each of a device's interfaces the IDs that its block mentions.
@@ -128,6 +139,18 @@ fn credit(edit mentions: Mentions, device: Text, blocks: Map<Text, Text>, finder
 
     mentions[Interface { device, name }] = finder.ids_in(block)
   }
+}
+
+fn sightings_in(parsed: Dump, device: Text, speller: Speller, finder: Finder) -> List<Sighting> {
+  var sightings = List<Sighting>()
+  for name, block in parsed.blocks {
+    descriptions = parsed.descriptions.get(name) else continue
+    for quote in take speller.quotes_in(block, descriptions, finder) {
+      sightings.push(Sighting { interface: Interface { device, name }, quote })
+    }
+  }
+
+  sightings
 }
 
 // Hidden files, such as an editor's backups and .git, often hold old copies of the dumps.

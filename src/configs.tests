@@ -22,6 +22,18 @@ test "each interface gets the IDs that were put on it, and no others" (device: D
   }
 }
 
+test "each interface's sightings are the mistyped IDs in its descriptions" (device: Device) {
+  ids = Set.of(every_id.map(id => id.replace("AB-", "WXYZ-")))
+  (finder, speller) = (Finder(ids), Speller(ids))
+  for layout in Layout.all {
+    Fs.files["configs/r1"] = copy device.dump(layout).replace("AB-", "wxyz_").bytes
+    findings = search_folder("configs", "ids", finder, speller)
+    expect findings.sightings.map(seen => (seen.interface.name, seen.quote.typed()))
+      == device.described(layout).map(((name, id, run_on)) => (name, "wxyz_{id}{run_on}"))
+    expect search_folder("configs", "ids", finder) == Findings { ..findings, sightings: [] }
+  }
+}
+
 fn search_dump(text: Str) -> Findings {
   Fs.files["configs/r1"] = copy text.bytes
   search_folder("configs", "ids", Finder(Set.of(every_id)))

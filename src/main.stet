@@ -76,7 +76,7 @@ fn run(options: Options) {
   // A table is only saved if there were IDs to look for, and interfaces to look in.
   claim before save_table(_, _) {
     any read_inventory(_) returned listed { not listed.is_empty() }
-      and any configs.search_folder(_, _, _) returned found { not found.mentions.is_empty() }
+      and any configs.search_folder(_, _, _, _) returned found { not found.mentions.is_empty() }
   }
 
   // A run that's refused leaves the last table as it was, and prints no report.
@@ -85,7 +85,7 @@ fn run(options: Options) {
   // The table and the report are both made from this inventory and this folder's search.
   claim if succeeds {
     any read_inventory(given) returned listed {
-      any configs.search_folder(folder, skipped, searched_with) returned found {
+      any configs.search_folder(folder, skipped, searched_with, _) returned found {
         identical(given, options)
           and folder == options.configs.path()
           and skipped == options.inventory.path()

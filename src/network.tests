@@ -94,6 +94,25 @@ pub fn Device.planted(self) -> List<(Text, List<Id>)> {
   range_of(@interfaces.size).map(at => (@name(at), @interfaces[at].ids()))
 }
 
+// Returns each interface's name and each ID in its descriptions, with what runs on from the first.
+pub fn Device.described(self, layout: Layout) -> List<(Text, Id, Text)> {
+  var described = List<(Text, Id, Text)>()
+  for at, interface in @interfaces {
+    var run_ons = Map<Id, Text>()
+    for setting in if layout is :braces { interface.settings } else { interface.all_settings() } {
+      match setting {
+        :description(id) | :nested(id) => _ = run_ons.get_or_insert(id, "")
+        :near_miss(id) => _ = run_ons.get_or_insert(id, "/2")
+        :comment(_) | :remark(_) | :plain | :blank => {}
+      }
+    }
+
+    for id, run_on in run_ons { described.push((@name(at), id, run_on)) }
+  }
+
+  described
+}
+
 // Whether a banner has a line that would declare an interface outside it. Each drawn banner has
 // one, but an ASA puts its heading before every line.
 pub fn Device.has_interface_in_banner(self, layout: Layout) -> Bool {
