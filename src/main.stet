@@ -1,15 +1,17 @@
-// circuit-links CONFIGS INVENTORY --out FILE
+// circuit-links CONFIGS INVENTORY --out FILE [--near-misses]
 //
 // Saves the link table, and prints the problems and their counts.
 import cli
 import file_details
 import io
 import system
-import matching/circuits
+import matching/circuits { Circuit }
+import matching/near_misses
 import matching/search { Finder }
+import matching/spelling { Speller }
 import report/link_table
 import report/problems
-import ./configs
+import ./configs { Findings }
 import ./encoding
 import ./inventory
 
@@ -19,6 +21,7 @@ data Options {
   inventory: cli.File,  // the circuit IDs, one on each line
   out: cli.File,        // where to save the link table, as CSV
   column: Text?,        // read INVENTORY as CSV, with the IDs in this column
+  near_misses: Bool,    // show where a single or never found ID was typed another way
 }
 
 Options is cli.Cli {
@@ -94,8 +97,7 @@ fn run(options: Options) {
             saved == link_table.render(circuits.trace_circuits(listed, found.mentions))
           }
           and any print_report(printed) returned _ {
-            printed
-              == problems.render(circuits.trace_circuits(listed, found.mentions), found.mentions)
+            printed == report_of(options, circuits.trace_circuits(listed, found.mentions), found)
           }
       }
     }
@@ -106,7 +108,10 @@ fn run(options: Options) {
     fail Failure.bad_input("{options.inventory.text()} has no IDs")
   }
 
-  finder = Finder(ids) catch _ {
+  // The speller's tables are no larger than the finder's, since no spelling is longer than its ID.
+  (finder, speller) = {
+    (Finder(ids), if options.near_misses { some(Speller(ids)) } else { none })
+  } catch _ {
     fail Failure.bad_input("the inventory is too large to search")
   }
 
@@ -114,6 +119,7 @@ fn run(options: Options) {
     options.configs.path(),
     options.inventory.path(),
     finder,
+    speller,
   ) catch e {
     fail Failure.bad_input("{e}")
   }
@@ -131,7 +137,19 @@ fn run(options: Options) {
 
   traced = circuits.trace_circuits(ids, findings.mentions)
   save_table(options.out.path(), link_table.render(traced))
-  print_report(problems.render(traced, findings.mentions))
+  print_report(report_of(options, traced, findings))
+}
+
+fn report_of(options: Options, traced: [Circuit], found: Findings) -> Text {
+  claim result
+    == if options.near_misses {
+      problems.render(traced, found.mentions, near_misses.by_id(traced, found.sightings))
+    } else {
+      problems.render(traced, found.mentions)
+    }
+
+  if not options.near_misses { return problems.render(traced, found.mentions) }
+  problems.render(traced, found.mentions, near_misses.by_id(traced, found.sightings))
 }
 
 fn save_table(out: Path, text: Str) {

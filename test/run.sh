@@ -27,6 +27,13 @@ expect_exit 0 "$PROGRAM" configs ids -o links.csv
 diff expected links.csv
 expect_text out 'never found  AB-12'
 
+# An option before the operands doesn't change which files may be read.
+printf 'ZZ-100\n' > other-ids
+mkdir typed
+printf 'interface e1\n description zz 100\n' > typed/r1
+expect_exit 0 "$PROGRAM" --near-misses typed other-ids -o links.csv
+expect_text out 'near miss    ZZ-100: r1 e1 has "zz 100"'
+
 # A second name for a dump doesn't make a second device, and a pipe doesn't hang the run.
 ln -s r1 configs/latest
 mkfifo configs/pipe
@@ -63,3 +70,4 @@ expect_text err 'no such file or folder'
 
 expect_exit 0 "$PROGRAM" --help
 expect_text out usage
+expect_text out --near-misses

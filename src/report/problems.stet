@@ -4,18 +4,36 @@ pub module
 import printf
 import unicode
 import matching/circuits { Circuit, Interface, Mentions, with_several_ids }
+import matching/near_misses { NearMisses, Sighting, has_two_ends_if_corrected }
 
-pub fn render(traced: [Circuit], mentions: Mentions) -> Text {
-  // The report is the problem lines, a blank line if there are any, and the counts.
+// `near_misses` is none unless they were asked for.
+pub fn render(traced: [Circuit], mentions: Mentions, near_misses: NearMisses? = none) -> Text {
+  // The report has the problem lines and the counts, and near misses only add to them.
   claim if problem_lines(traced, mentions) returns lines
       and count_rows(traced, mentions) returns rows {
-    result.bytes
-      == ended(lines)
-        + (if lines.is_empty() { "" } else { "\n" }).bytes
-        + unicode.format_table(rows, [:left, :right]).bytes
+    if near_misses is some(near) {
+      result == laid_out(
+        with_near_misses(lines, unlinked(traced), near),
+        rows + near_miss_rows(traced, near),
+      )
+    } else {
+      result == laid_out(lines, rows)
+    }
   }
 
   lines = problem_lines(traced, mentions)
+  rows = count_rows(traced, mentions)
+  near = near_misses else return laid_out(lines, rows)
+  laid_out(with_near_misses(lines, unlinked(traced), near), rows + near_miss_rows(traced, near))
+}
+
+fn laid_out(lines: [Text], rows: [List<Text>]) -> Text {
+  // The report is the lines, a blank line if there are any, and the counts.
+  claim result.bytes
+    == ended(lines)
+      + (if lines.is_empty() { "" } else { "\n" }).bytes
+      + unicode.format_table(rows, [:left, :right]).bytes
+
   var report = ""
   for at, line in lines {
     invariant report.bytes == ended(lines[..at])
@@ -24,7 +42,7 @@ pub fn render(traced: [Circuit], mentions: Mentions) -> Text {
   }
 
   if not lines.is_empty() { report.add("\n") }
-  report + unicode.format_table(count_rows(traced, mentions), [:left, :right])
+  report + unicode.format_table(rows, [:left, :right])
 }
 
 spec fn ended(lines: [Text]) -> [u8] { lines.flat_map(line => "{line}\n".bytes) }
@@ -98,6 +116,23 @@ fn interface_line(interface: Interface, ids: Set<Text>) -> Text {
   "several IDs  {label(interface)}: {ids.keys().join(", ")}"
 }
 
+// Puts each circuit's near misses below its line. The first lines are those of `listed`, in order.
+fn with_near_misses(lines: [Text], listed: [Circuit], near: NearMisses) -> List<Text> {
+  var merged = List<Text>()
+  for at, line in lines {
+    merged.push(line)
+    if listed.get(at) is some(circuit) and near.get(circuit.id) is some(own) {
+      merged += own.map(miss => printf.replace_control_chars(near_miss_line(circuit.id, miss)))
+    }
+  }
+
+  merged
+}
+
+fn near_miss_line(id: Str, miss: Sighting) -> Text {
+  "near miss    {id}: {label(miss.interface)} has \"{miss.quote.typed()}\""
+}
+
 fn label(interface: Interface) -> Text { "{interface.device} {interface.name}" }
 
 fn count_rows(traced: [Circuit], mentions: Mentions) -> List<List<Text>> {
@@ -129,6 +164,11 @@ fn count_rows(traced: [Circuit], mentions: Mentions) -> List<List<Text>> {
     ["  never found", "{counts.never_found}"],
     ["Interfaces with several IDs", "{with_several_ids(mentions).size}"],
   ]
+}
+
+fn near_miss_rows(traced: [Circuit], near: NearMisses) -> List<List<Text>> {
+  correctable = traced.count(circuit => has_two_ends_if_corrected(circuit, near))
+  [["IDs with near misses", "{near.size}"], ["  with two ends if corrected", "{correctable}"]]
 }
 
 spec fn shows(rows: [List<Text>], title: Str, count: Int) -> Bool {

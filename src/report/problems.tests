@@ -1,3 +1,5 @@
+import matching/spelling { Quote }
+
 fn on(device: Str) -> Interface { Interface { device, name: "e0" } }
 
 test "problems are grouped by kind, and the counts come last" {
@@ -35,4 +37,11 @@ test "with no problems, there are just the counts" {
 test "a name can't add a line or drive the terminal" {
   report = render([Circuit { id: "A\u{1b}", status: :single(on("r\n1")) }], Map())
   expect report.lines()[0] == "single       A\u{fffd}: r\u{fffd}1 e0"
+}
+
+test "a quote can't add a line or drive the terminal either" {
+  quote = Quote { before: "a-", stretch: "b\t\u{1b}\"c", after: "/d" }
+  near: NearMisses = Map.of_pairs([("B\tC", [Sighting { interface: on("r\n1"), quote }])])
+  expect render([Circuit { id: "B\tC", status: :never_found }], Map(), near).lines()[1]
+    == "near miss    B\u{fffd}C: r\u{fffd}1 e0 has \"a-b\u{fffd}\u{fffd}\"c/d\""
 }
