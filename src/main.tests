@@ -645,6 +645,61 @@ test "a drawn network gets a plain model's table and report" (
   })
 }
 
+// The devices mistype their IDs or not, by turns. One that doesn't may still run an ID into a
+// slash.
+test "in a drawn network, --near-misses adds a model's lines and counts, and changes nothing else" (
+  devices: Network,
+  first_layout: Layout,
+  listed: List<Id>,
+) with scenarios {
+  scenarios.run(main, autostart: false, () => {
+    write_file("ids", listed.map(id => "WXYZ-{id}").join("\n"))
+    write_file("configs/empty", "")
+    var found = List<Id>(), near = List<(Id, Text)>()
+    for at, device in devices {
+      layout = Layout.all[(Int(first_layout) + at) % Layout.all.size]
+      is_mistyped = at % 2 == 0
+      prefix = if is_mistyped { "wxyz_" } else { "WXYZ-" }
+      write_file("configs/r{at}", device.dump(layout).replace("AB-", prefix))
+      planted = if is_mistyped { [] } else { device.planted() }
+      for (_, ids) in planted { found += Set.of(ids).keys() }
+      for (name, id, run_on) in device.described(layout) {
+        if planted.any(((owner, ids)) => owner == name and ids.has(id)) { continue }
+        near.push((id, "near miss    WXYZ-{id}: r{at} {name} has \"{prefix}{id}{run_on}\""))
+      }
+    }
+
+    write_file("links.csv", "old")
+    result = run_command("{command} --near-misses")
+    table = read_file("links.csv")
+    write_file("links.csv", "old")
+    plain = run_command(command)
+    expect read_file("links.csv") == table
+    if plain.exit_code != 0 {
+      expect result == plain
+      return
+    }
+
+    expect plain == CommandResult { ..result, stdout: without_near_misses(result.stdout) }
+    var expected = List<Text>(), ends = List<Int>()
+    for line in plain.stdout.lines() {
+      expected.push(line)
+      id = listed.first_where(each => {
+        line == "never found  WXYZ-{each}" or line.starts_with("single       WXYZ-{each}:")
+      }) else continue
+
+      own = near.filter(miss => miss.0 == id).map(miss => miss.1)
+      expected += own
+      if not own.is_empty() { ends.push(own.size + found.count(each => each == id)) }
+    }
+
+    lines = result.stdout.lines()
+    expect lines[..lines.size - 2].join("\n") == expected.join("\n")
+    expect lines.last_items(2).filter_map(line => line.words().last()?.to_int())
+      == [ends.size, ends.count(count => count == 2)]
+  })
+}
+
 test "hidden files and folders aren't dumps" with scenarios {
   with_tool(() => {
     for name in [".r1.swp", ".git/r1", "site/.r2"] {
