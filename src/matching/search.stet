@@ -104,6 +104,7 @@ pub fn Finder.ids_in(self, text: Str) -> Set<Text> {
 
 // Returns where the text mentions IDs, in no particular order.
 internal fn Finder.mentions_in(self, text: Str) -> List<Match> {
+  // allow(slow-guard): it's one more pass over the hits.
   mentions(text, @hits(text).map(hit => occurrence_of(hit, @ids)))
 }
 
