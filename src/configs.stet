@@ -4,7 +4,7 @@ import config/dump { Dump }
 import matching/circuits { Interface, Mentions }
 import matching/near_misses { Sighting }
 import matching/search { Finder }
-import matching/spelling { Speller }
+import matching/spelling { Speller, is_described }
 import ./encoding
 
 // The warnings are about files that may make the results wrong.
@@ -45,6 +45,13 @@ pub fn search_folder(
           and parsed.blocks.get(interface.name) is some(block)
           and identical(ids, finder.ids_in(block))
       }
+    }
+  }
+
+  // A sighting quotes a description of its own interface, in its own device's dump.
+  claim if succeeds {
+    every sighting in result.sightings {
+      any read_dump(entry, _) returned parsed { is_sighted_in(sighting, entry.name, parsed) }
     }
   }
 
@@ -106,6 +113,13 @@ spec fn has_each_block(mentions: Mentions, device: Text, parsed: Dump) -> Bool {
   every name, _ in parsed.blocks { mentions.has(Interface { device, name }) }
 }
 
+spec fn is_sighted_in(sighting: Sighting, device: Text, parsed: Dump) -> Bool {
+  sighting.interface.device == device
+    and parsed.blocks.get(sighting.interface.name) is some(block)
+    and parsed.descriptions.get(sighting.interface.name) is some(descriptions)
+    and is_described(sighting.quote, block, descriptions)
+}
+
 fn read_dump(entry: io.WalkEntry, with_descriptions: Bool) -> Dump {
   claim if succeeds {
     any io.read(path, _) returned bytes {
@@ -142,6 +156,8 @@ fn credit(edit mentions: Mentions, device: Text, blocks: Map<Text, Text>, finder
 }
 
 fn sightings_in(parsed: Dump, device: Text, speller: Speller, finder: Finder) -> List<Sighting> {
+  claim every sighting in result { is_sighted_in(sighting, device, parsed) }
+
   var sightings = List<Sighting>()
   for name, block in parsed.blocks {
     descriptions = parsed.descriptions.get(name) else continue

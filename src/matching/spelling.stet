@@ -14,15 +14,27 @@ const max_context_chars = 20
 
 // One text spells another if their spellings are equal.
 pub fn spelling_of(text: Str) -> Text {
+  claim result.chars.remaining() == spelled(text.chars.remaining())
+
   var spelling = ""
   for c in text.chars {
+    invariant spelling.chars.remaining() + spelled(_rest.chars.remaining())
+      == spelled(text.chars.remaining())
+
     if is_letter_or_digit(c) { spelling.push_char(folded(c)) }
   }
 
   spelling
 }
 
+spec fn spelled(chars: [Char]) -> [Char] {
+  chars.filter(c => unicode.is_letter(c) or unicode.is_digit(c)).map(c => folded(c))
+}
+
 fn folded(c: Char) -> Char {
+  // No digit counts as another, and only ASCII letters change.
+  claim result == c or c is 'A'..='Z' or c is 'a'..='z'
+
   match c {
     'O' | 'o' => '0'
     'I' | 'i' | 'L' | 'l' => '1'
@@ -34,6 +46,23 @@ fn folded(c: Char) -> Char {
 pub data Quote { before: Text, stretch: Text, after: Text }
 
 pub fn Quote.typed(self) -> Text { "{@before}{@stretch}{@after}" }
+
+// Whether the quote's three parts are in the text, one after another.
+spec fn is_quoted_at(quote: Quote, text: [u8], start: Int) -> Bool {
+  appears_at(text, quote.before, start)
+    and appears_at(text, quote.stretch, start + quote.before.size)
+    and appears_at(text, quote.after, start + quote.before.size + quote.stretch.size)
+}
+
+spec fn is_quoted_from(quote: Quote, text: [u8]) -> Bool {
+  any start in 0..=text.size { is_quoted_at(quote, text, start) }
+}
+
+pub spec fn is_described(quote: Quote, block: [u8], descriptions: [Span]) -> Bool {
+  any span in descriptions {
+    span.start <= span.end <= block.size and is_quoted_from(quote, block[span.start..span.end])
+  }
+}
 
 pub type Speller { searcher: multi_search.Searcher }
 
@@ -53,6 +82,8 @@ pub fn Speller.new(inventory: Set<Text>) -> Speller fails TooManyIds {
 // Quotes the first stretch with each spelling, in the block's order. One that lies within a longer
 // one, or within a found mention, doesn't count. The descriptions have to be in order.
 pub fn Speller.quotes_in(self, block: Str, descriptions: [Span], finder: Finder) -> List<Quote> {
+  claim every quote in result { is_described(quote, block, descriptions) }
+
   var mentions = finder.mentions_in(block).sorted_by(mention => -mention.start)
 
   // How far the mentions reach that begin no later than the current stretch.
@@ -121,13 +152,18 @@ fn words_in(text: Str) -> List<Span> {
 }
 
 fn quote_of(description: Str, stretch: Match) -> Quote {
+  claim is_quoted_from(result, description)
+
   start = stretch.start - run_on_size(description[..stretch.start], is_backward: true)
   end = stretch.end + run_on_size(description[stretch.end..], is_backward: false)
-  Quote {
+  quote = Quote {
     before: description[start..stretch.start],
     stretch: description[stretch.start..stretch.end],
     after: description[stretch.end..end],
   }
+
+  prove is_quoted_at(quote, description, start)
+  quote
 }
 
 // Returns how many bytes a quote takes from the text's start, or from its end.

@@ -118,18 +118,49 @@ fn interface_line(interface: Interface, ids: Set<Text>) -> Text {
 
 // Puts each circuit's near misses below its line. The first lines are those of `listed`, in order.
 fn with_near_misses(lines: [Text], listed: [Circuit], near: NearMisses) -> List<Text> {
+  // Every line is kept, in order, and all that's added is the near misses of the circuit above.
+  claim result == interleaved(lines, listed, near)
+  claim every line in result {
+    lines.has(line) or every byte in line.bytes { byte >= ' ' and byte != 127 }
+  }
+
   var merged = List<Text>()
   for at, line in lines {
+    invariant merged == interleaved(lines[..at], listed, near)
+
     merged.push(line)
-    if listed.get(at) is some(circuit) and near.get(circuit.id) is some(own) {
-      merged += own.map(miss => printf.replace_control_chars(near_miss_line(circuit.id, miss)))
-    }
+    if listed.get(at) is some(circuit) { merged += near_miss_lines(circuit.id, near) }
   }
 
   merged
 }
 
+spec fn interleaved(lines: [Text], listed: [Circuit], near: NearMisses) -> [Text] {
+  last = lines.last() else return []
+  above = interleaved(lines[..lines.size - 1], listed, near) + [last]
+  if listed.get(lines.size - 1) is some(circuit) {
+    above + near_miss_lines(circuit.id, near)
+  } else {
+    above
+  }
+}
+
+fn near_miss_lines(id: Text, near: NearMisses) -> List<Text> {
+  // There's a line for each of the ID's near misses, and no more.
+  claim result.size == (near.get(id) else []).size
+  claim every at, miss in near.get(id) else [] {
+    result[at] == printf.replace_control_chars(near_miss_line(id, miss))
+  }
+
+  own = near.get(id) else return []
+  own.map(miss => printf.replace_control_chars(near_miss_line(id, miss)))
+}
+
 fn near_miss_line(id: Str, miss: Sighting) -> Text {
+  claim result
+    == "near miss    {id}: {miss.interface.device} {miss.interface.name} has "
+      + "\"{miss.quote.before}{miss.quote.stretch}{miss.quote.after}\""
+
   "near miss    {id}: {label(miss.interface)} has \"{miss.quote.typed()}\""
 }
 
@@ -167,6 +198,14 @@ fn count_rows(traced: [Circuit], mentions: Mentions) -> List<List<Text>> {
 }
 
 fn near_miss_rows(traced: [Circuit], near: NearMisses) -> List<List<Text>> {
+  claim result.size == 2
+  claim shows(result, "IDs with near misses", near.size)
+  claim shows(
+    result,
+    "  with two ends if corrected",
+    traced.count(circuit => has_two_ends_if_corrected(circuit, near)),
+  )
+
   correctable = traced.count(circuit => has_two_ends_if_corrected(circuit, near))
   [["IDs with near misses", "{near.size}"], ["  with two ends if corrected", "{correctable}"]]
 }
