@@ -7,18 +7,19 @@ import subprocess
 SECONDS = 20
 os.mkdir("configs")
 with open("ids", "w") as file:
-    file.write("AB-1\n")
+    file.write("AB-1\nNX-1001\n")
 
 
 def check(odd):
     with open("configs/r1", "w") as file:
         file.write(f"set interfaces e9 description AB-1\n{odd}\n")
-    try:
-        run = subprocess.run([os.environ["PROGRAM"], "configs", "ids", "-o", "links.csv"],
-                             capture_output=True, text=True, check=True, timeout=SECONDS)
-    except subprocess.TimeoutExpired:
-        raise SystemExit(f"too slow: {odd[:40]!r} ... {odd[-20:]!r}")
-    assert run.stdout.startswith("single       AB-1: r1 e9\n"), (odd[:40], run.stdout)
+    for options in [[], ["--near-misses"]]:
+        command = [os.environ["PROGRAM"], "configs", "ids", "-o", "links.csv", *options]
+        try:
+            run = subprocess.run(command, capture_output=True, text=True, check=True, timeout=SECONDS)
+        except subprocess.TimeoutExpired:
+            raise SystemExit(f"too slow: {odd[:40]!r} ... {odd[-20:]!r} {options}")
+        assert run.stdout.startswith("single       AB-1: r1 e9\n"), (odd[:40], run.stdout)
 
 
 check("banner motd\nx\n" * 200_000)
@@ -29,8 +30,9 @@ check("interfaces { e0 {" + "a;" * 200_000 + " " * 400_000)
 LINES = ["", " a", "a", "! a", "!", "exit", "interface e1", "set interfaces e1 a", "interfaces {",
          "a {", "}", "/* a */", "/* **", "*/ /*", "a; /* **", "banner motd a", "banner motd ^C a",
          "banner motd\na", "banner motd\nEOF a", 'message "\\"', " --More-- a", "interface e1 a",
-         "interface e1\na", "banner motd ^C\ninterface e1", "hostname a"]
-PIECES = ["a;", "{", "}", "/**/", "/* ", '"', '\\"', "# ", "motd ", "\x1b[K ", "\b"]
+         "interface e1\na", "banner motd ^C\ninterface e1", "hostname a", " description nx 1001"]
+PIECES = ["a;", "{", "}", "/**/", "/* ", '"', '\\"', "# ", "motd ", "\x1b[K ", "\b",
+          " description nx 1001;"]
 for above in ["", "interface e0\n", "interfaces {\n e0 {\n"]:
     for line in LINES:
         check(above + f"{line}\n" * 200_000)

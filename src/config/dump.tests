@@ -366,3 +366,28 @@ test "an interface that's declared twice has the descriptions of both, and no ot
   text = "interface e0\n description a\nrouter bgp 1\n description b\ninterface e0\n description"
   expect descriptions_of(text) == ["e0: a", "e0:"]
 }
+
+table Fragment | text: Str {
+  keyword      | " description "
+  word         | "é"
+  opening      | " unit 1 \{"
+  closing      | `}`
+  semicolon    | ";"
+  quote        | `"`
+  hash         | "#"
+  comment      | "/*"
+  uncomment    | "*/"
+  newline      | "\n"
+}
+
+test "however a dump is damaged, a description is on one line, after its keyword" (
+  drawn: List<Fragment>,
+) {
+  for above in ["interface e0\n a", "set interfaces e0 a", "interfaces \{\n e0 \{"] {
+    text = above + drawn.map(fragment => fragment.text).join("")
+    for found in descriptions_of(text) {
+      description = found.cut(':').1 else panic("it has no name")
+      expect not description.has('\n') and text.contains("description{description}")
+    }
+  }
+}
