@@ -44,12 +44,11 @@ None.
 - In the table, a cell that a spreadsheet would run as a formula gets a `'` in front. In the report, control characters are replaced.
 
 ### Near misses
-- A text spells an ID if both have the same letters and digits in the same order. All other characters are ignored, and so is the case of ASCII letters. `O` counts as `0`, and `I` and `L` as `1`.
-- On each line of a block, the description is the text after the first word `description`, up to the end of the line, or of the statement in Junos's braces. So a comment after that statement's `;` isn't part of it, but one on a Cisco-style line or a `set` command is.
-- That word is in lower case, with a space, a tab or the line's edge on each side. It counts on any line of the block, even in a comment, so `! description nx 1001` has a description and `!description nx 1001` has none. Junos's statements that share a line count as a line each.
+- In Junos's braces, a comment after a description's `;` isn't part of the description. One on a Cisco-style line or a `set` command is.
+- The word `description` is in lower case, with a space, a tab or the line's edge on each side. It counts on any line of the block, even in a comment, so `! description nx 1001` has a description and `!description nx 1001` has none. Junos's statements that share a line count as a line each.
 - A near miss is a stretch of one description that spells an ID, begins and ends with a letter or digit, and has no letter or digit directly on either side. A dash or a slash may be next to it.
 - A stretch doesn't count if it is, or lies within, a found mention of any inventory ID. With `AB-3004` and `AB-300-4` both listed, the text `AB-3004` is no near miss, and `ab3004` is one for each.
 - Nor does it count if it lies within a longer such stretch for any inventory ID, whatever that ID's status. With `NX-200` and `NX-200-2` both listed, `nx-200-2` is a near miss only of the second.
-- Only an ID that's single or never found, and has at least five letters and digits, gets near misses. It gets none on the interface where it's found.
+- A single ID gets no near miss on the interface where it's found.
 - Directly below an ID's problem line, there's a line for each interface that has a near miss of it. It quotes the first one in the block as it was typed, with the letters, digits, dashes and slashes that run on from it, up to 20 characters on each side. A character is a Unicode code point.
-- The counts end with `IDs with near misses` and `with two ends if corrected`, even when they're 0. The second is those whose found and near-miss interfaces come to exactly two.
+- With the option, its two counts are printed even when they're 0.

@@ -38,7 +38,27 @@ Some dumps can't be read for certain:
 - **Damaged banners.** A banner that lost its closing delimiter runs on to the next one that ends a line, and so can a one-line ASA banner that begins with a symbol. The interfaces in between are missed. The file gets a warning if a banner has a Cisco-style `interface` line, even a banner that's sound. There's none for Junos's interfaces that are hidden in this way.
 - **Several devices in one file** are read as one, so their ports of the same name are one interface. The file gets a warning if its unindented `hostname` or `sysname` lines, outside banners, give two different names. There's none if the devices have the same name, or give theirs on an indented line or by Junos's `host-name`.
 
-[NOTES.md](NOTES.md) has the finer rules.
+## Near misses
+People type IDs by hand. `--near-misses` says which descriptions have a single or never found ID typed another way. Below the ID's problem line, it adds a line for each such interface, and it ends the counts with two more rows:
+
+    never found  NX-1001
+    near miss    NX-1001: bergen.cfg Gi0/3 has "nx 1001"
+    near miss    NX-1001: oslo.cfg Gi0/1 has "CID-NX-1001"
+    …
+    IDs with near misses                     1
+      with two ends if corrected             1
+
+A text spells an ID if both have the same letters and digits in the same order. All other characters are ignored, and so is the case of ASCII letters. `O` counts as `0`, and `I` and `L` as `1`. The last row counts the IDs whose found and near-miss interfaces come to exactly two. A near miss makes no link, and the rest of the output is the same without the option.
+
+Its limits:
+- **No other slip counts,** since a wrong, missing or swapped digit may be another circuit. Nor does an ID that has a letter or digit directly beside it, as in `CIDNX-1001`. Outside ASCII, case matters, and lookalikes such as a Cyrillic `О` are other letters.
+- **Only descriptions are searched.** That's the text after the first word `description` on a line of a block, up to the end of the line, or of the statement in Junos's braces. So `port-name` and `Description` lines aren't searched, and an ID that's split over two lines is missed.
+- **Some IDs get none:** those with fewer than five letters and digits, and those that are linked or flagged. So a link's mistyped third end isn't shown.
+- **Text that's part of another ID doesn't count,** if it lies within a found ID, or within a longer stretch that spells one.
+- **A near miss may be chance.** The description `vlan 100, 123 users` spells the ID `100123`, so read the quote before you correct it. Only an interface's first near miss of each ID is quoted.
+- **It takes about twice as long** as a run without it, and more memory. 200,000 interfaces and 50,000 IDs take a few seconds, and a description of a megabyte takes under one. That grows if hundreds of IDs are spelled inside one another, as `11111` and `111111` are.
+
+[NOTES.md](NOTES.md) has the finer rules, for the input and for near misses.
 
 ## What's proved, and what's tested
 Proved, for a run that finishes:
@@ -48,7 +68,9 @@ Proved, for a run that finishes:
 - **Crediting them.** Every regular file in the folder's listing is read, unless it's hidden or is the inventory. Each block that its dump is split into becomes an interface of that device, and an interface has just the IDs that are found in its own block.
 - **Statuses.** Every inventory ID gets exactly one. It's never found, single, linked or flagged as it's on none, one, two or more interfaces, and the status names just those interfaces. So a link joins exactly two distinct interfaces, and an ID that was found on more than two is in no link.
 - **The table.** The CSV writer is given the header, then a row for each linked ID with its two ends, and nothing else.
-- **The report.** Every other ID has exactly one problem line, which begins with its status and the ID. So does each interface with two or more IDs, whose line begins with its name. There are no other problem lines, and no name can break a line in two. Each count is beside its own label.
+- **The report.** Every other ID has exactly one problem line, which begins with its status and the ID. So does each interface with two or more IDs, whose line begins with its name. Apart from near misses there are no other problem lines, and no name can break a line in two. Each count is beside its own label.
+- **Near misses.** Each one quotes text from a description in its own interface's block, and some of that text spells its ID. That ID is never found, or is single on another interface. Finding where the descriptions are, and which letters count as alike, are only tested.
+- **What the option adds.** Given the same blocks, it changes no interface's IDs and no row of the table. The report keeps every problem line and count, in order, and gains only a line for each near miss, below its ID's, and two rows.
 - **The run.** The table that's passed on to be saved and the report that's printed are those of this inventory and this folder. No file is written but `--out`.
 - **Refusals.** No table is saved unless the inventory has an ID and the folder has an interface. A run that refuses its input saves nothing, and prints no report. The exit code and the message are only tested.
 
@@ -59,10 +81,13 @@ Checked on every run:
 Only tested:
 - The rest of splitting a dump into blocks: where each ends, and what it's named. So it's only tested that a port that's declared on several lines is one interface, and can't be linked to itself. Mixes of Cisco-style lines are compared with a plain model. Drawn networks are written out in each layout, with comments, banners, annotations and pager prompts, and the whole output is compared with what was put in them. These dumps and the hand-written ones aren't exports from real devices.
 - That the search reports every occurrence of every ID, and how neighbors outside ASCII are treated. Both are compared with a plain search on generated text.
+- That no near miss is overlooked, which stretches don't count, how much is quoted, and which IDs would have two ends. These are compared with plain models, on generated text and on drawn networks in each layout.
+- That `--near-misses` leaves the blocks, the warnings, the exit code and the lining up of the counts as they are. Drawn networks are run with it and without.
 - That the saved file holds the table, listing the folder, which files count as hidden, decoding their text, reading a CSV inventory, and the warnings.
 - The table's quoting, the lining up of the counts, and the rest of each problem line: the interfaces after an ID, or the IDs after an interface.
 - That the table is saved whole or not at all, even if the power fails.
 - That damaged dumps of several megabytes, which repeat one odd line or mark, are read in seconds at most.
 - A network of 900 devices, 90,000 interfaces and 20,000 IDs, whose whole output is checked. It takes under a second.
+- Near misses on 200,000 interfaces with 50,000 IDs that are all mistyped, and in descriptions of a megabyte.
 
 To list the claims, run `stet prove src/main.stet --list-claims`. Without the file name, those in the folders that have an entry in package.stet are marked "no program uses it". That mark comes from the entries and takes nothing from the proofs: the program does call that code, and `stet prove` fails if one of its claims is false.
