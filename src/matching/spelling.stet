@@ -82,6 +82,7 @@ pub fn Speller.new(inventory: Set<Text>) -> Speller fails TooManyIds {
 // Quotes the first stretch with each spelling, in the block's order. One that lies within a longer
 // one, or within a found mention, doesn't count. The descriptions have to be in order.
 pub fn Speller.quotes_in(self, block: Str, descriptions: [Span], finder: Finder) -> List<Quote> {
+  require descriptions.all(span => block.slice(span.start, span.end) is not none)
   claim every quote in result { is_described(quote, block, descriptions) }
 
   var mentions = finder.mentions_in(block).sorted_by(mention => -mention.start)
