@@ -161,6 +161,8 @@ fn sightings_in(parsed: Dump, device: Text, speller: Speller, finder: Finder) ->
   var sightings = List<Sighting>()
   for name, block in parsed.blocks {
     descriptions = parsed.descriptions.get(name) else continue
+
+    // allow(slow-guard): it's one more pass over the block's descriptions.
     for quote in take speller.quotes_in(block, descriptions, finder) {
       sightings.push(Sighting { interface: Interface { device, name }, quote })
     }
