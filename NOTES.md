@@ -1,7 +1,8 @@
 # Notes
 
 ## Open questions
-None.
+- The ticket for `--report` lets the engineer choose where the report goes. But rule 7 outranks that, so it's refused wherever `--out` is: as the inventory, or anywhere in the folder of dumps, where the next run would read it as one. Should a hidden name in that folder be allowed, for both options, since no run reads it?
+- The ticket doesn't say what happens if `--report` and `--out` name one file. That's refused, since the report would replace the table, which alone lists the linked IDs (rule 6).
 
 ## Rules that must always hold
 1. An ID is found only where the characters on either side of it aren't letters, digits, dashes or slashes.
@@ -13,9 +14,12 @@ None.
 7. A run never changes the dumps or the inventory.
 8. No interface is linked to itself, however many lines declare it.
 9. No line of a dump is credited to two Cisco-style interfaces.
-10. A refused run leaves the last table as it was.
+10. A refused run leaves the last table and the last report as they were.
 11. `--near-misses` only adds its own lines and counts. The table, the rest of the report, the warnings and the exit code are the same without it.
 12. Every near miss quotes text that is really in that interface's description, and some of that text spells the ID.
+13. The report that `--report` saves is, byte for byte, what the same run prints without the option.
+14. The counts that `--report` prints are the ones in the saved report.
+15. A report is saved whole or not at all, only after its table, and never over it.
 
 ## Other rules
 - Letters, digits and dashes are those of any script, such as `é` and `–`. The only slash is `/`. A combining accent doesn't join on to an ID, and nor does a Windows-1252 dash or letter such as `Š`, whose byte is a control character in Latin-1.
@@ -52,3 +56,10 @@ None.
 - A single ID gets no near miss on the interface where it's found.
 - Directly below an ID's problem line, there's a line for each interface that has a near miss of it. It quotes the first one in the block as it was typed, with the letters, digits, dashes and slashes that run on from it, up to 20 characters on each side. A character is a Unicode code point.
 - With the option, its two counts are printed even when they're 0.
+
+### Saving the report
+- A `--report` that's the inventory, is in the folder of dumps or is the table's file is refused with 2, even by a link, and nothing is saved. Both options may name one pipe or device, such as `/dev/null`.
+- Any other fault in the report's path, even one that keeps it from being checked, is reported after the table is saved, with 3.
+- Like the table, the report follows a symbolic link, and can go to a pipe or a device, which is written in order and so may get only a part. With `/dev/stdout`, the whole report is printed, and then the counts again.
+- If the report is saved but the counts can't be printed, both files stay, and the run fails.
+- The two files are replaced one after the other. So a run that's killed between them leaves the new table and the last report, and two runs at once may leave one's table and the other's report.
