@@ -10,7 +10,7 @@ import matching/near_misses
 import matching/search { Finder }
 import matching/spelling { Speller }
 import report/link_table
-import report/problems
+import report/problems { Report }
 import ./configs { Findings }
 import ./encoding
 import ./inventory
@@ -97,7 +97,8 @@ fn run(options: Options) {
             saved == link_table.render(circuits.trace_circuits(listed, found.mentions))
           }
           and any print_report(printed) returned _ {
-            printed == report_of(options, circuits.trace_circuits(listed, found.mentions), found)
+            printed
+              == report_of(options, circuits.trace_circuits(listed, found.mentions), found).whole
           }
       }
     }
@@ -137,10 +138,10 @@ fn run(options: Options) {
 
   traced = circuits.trace_circuits(ids, findings.mentions)
   save_table(options.out.path(), link_table.render(traced))
-  print_report(report_of(options, traced, findings))
+  print_report(report_of(options, traced, findings).whole)
 }
 
-fn report_of(options: Options, traced: [Circuit], found: Findings) -> Text {
+fn report_of(options: Options, traced: [Circuit], found: Findings) -> Report {
   claim result
     == if options.near_misses {
       problems.render(traced, found.mentions, near_misses.by_id(traced, found.sightings))

@@ -6,8 +6,11 @@ import unicode
 import matching/circuits { Circuit, Interface, Mentions, with_several_ids }
 import matching/near_misses { NearMisses, Sighting, has_two_ends_if_corrected }
 
+// `counts` is the end of `whole`, for showing by itself.
+pub data Report { whole: Text, counts: Text }
+
 // `near_misses` is none unless they were asked for.
-pub fn render(traced: [Circuit], mentions: Mentions, near_misses: NearMisses? = none) -> Text {
+pub fn render(traced: [Circuit], mentions: Mentions, near_misses: NearMisses? = none) -> Report {
   // The report has the problem lines and the counts, and near misses only add to them.
   claim if problem_lines(traced, mentions) returns lines
       and count_rows(traced, mentions) returns rows {
@@ -27,12 +30,11 @@ pub fn render(traced: [Circuit], mentions: Mentions, near_misses: NearMisses? = 
   laid_out(with_near_misses(lines, unlinked(traced), near), rows + near_miss_rows(traced, near))
 }
 
-fn laid_out(lines: [Text], rows: [List<Text>]) -> Text {
+fn laid_out(lines: [Text], rows: [List<Text>]) -> Report {
   // The report is the lines, a blank line if there are any, and the counts.
-  claim result.bytes
-    == ended(lines)
-      + (if lines.is_empty() { "" } else { "\n" }).bytes
-      + unicode.format_table(rows, [:left, :right]).bytes
+  claim result.whole.bytes
+    == ended(lines) + (if lines.is_empty() { "" } else { "\n" }).bytes + result.counts.bytes
+  claim result.counts == unicode.format_table(rows, [:left, :right])
 
   var report = ""
   for at, line in lines {
@@ -42,7 +44,8 @@ fn laid_out(lines: [Text], rows: [List<Text>]) -> Text {
   }
 
   if not lines.is_empty() { report.add("\n") }
-  report + unicode.format_table(rows, [:left, :right])
+  counts = unicode.format_table(rows, [:left, :right])
+  Report { whole: report + counts, counts }
 }
 
 spec fn ended(lines: [Text]) -> [u8] { lines.flat_map(line => "{line}\n".bytes) }
