@@ -1,6 +1,7 @@
-// circuit-links CONFIGS INVENTORY --out FILE [--near-misses]
+// circuit-links CONFIGS INVENTORY --out FILE [--near-misses] [--report FILE]
 //
-// Saves the link table, and prints the problems and their counts.
+// Saves the link table, and prints the problems and their counts. With --report, it saves those
+// too, and prints just the counts.
 import cli
 import file_details
 import io
@@ -22,10 +23,15 @@ data Options {
   out: cli.File,        // where to save the link table, as CSV
   column: Text?,        // read INVENTORY as CSV, with the IDs in this column
   near_misses: Bool,    // show where a single or never found ID was typed another way
+  report: cli.File?,    // save the problems and counts here, and print just the counts
 }
 
 Options is cli.Cli {
-  configs as "CONFIGS", inventory as "INVENTORY", out as "-o --out FILE", column as "--column NAME"
+  configs as "CONFIGS",
+  inventory as "INVENTORY",
+  out as "-o --out FILE",
+  column as "--column NAME",
+  report as "--report FILE"
 }
 
 // The ways that a run can fail. Each one holds the message for the user.
@@ -61,19 +67,53 @@ fn read_inventory(options: Options) -> Set<Text> {
   }
 }
 
-// Saving over an input would destroy it, and a table among the dumps would be read as one next
-// time.
-fn is_output_an_input(options: Options) -> Bool {
+// Saving over an input would destroy it, and a file that's saved among the dumps would be read as
+// one next time.
+fn is_an_input(output: Path, options: Options) -> Bool {
   // A save follows a symbolic link, even to a file that doesn't exist yet.
-  out = file_details.resolve_link(options.out.path())
+  out = file_details.resolve_link(output)
   io.is_same_file(out, options.inventory.path()) or io.is_within(out, options.configs.path())
 }
 
+fn would_replace_table(report: Path, options: Options) -> Bool {
+  // A pipe or a device, such as /dev/null, takes one after the other.
+  if io.stat(report) is some(stat) {
+    return stat.kind is :file and io.is_same_file(report, options.out.path())
+  }
+
+  // Neither has to exist yet, so it's their names that are compared.
+  (first, second) =
+    (file_details.resolve_link(options.out.path()), file_details.resolve_link(report))
+  io.is_within(first, second) and io.is_within(second, first)
+}
+
+// Where the report goes. A path that can't be checked is never written to, but like any other
+// report that can't be saved, it doesn't stop the table.
+type Destination = screen | file(Path) | unusable(io.Error)
+
+fn report_destination(options: Options) -> Destination {
+  path = options.report?.path() else return :screen
+  (is_input, is_table) = (is_an_input(path, options), would_replace_table(path, options)) catch e {
+    return :unusable(e)
+  }
+
+  if is_input {
+    fail Failure.bad_input("--report can't be the inventory, or be among the dumps")
+  }
+
+  if is_table {
+    fail Failure.bad_input("--report and --out can't be the same file")
+  }
+
+  :file(path)
+}
+
 fn run(options: Options) {
-  // The only file that's changed is --out, and only once it's known not to be an input.
-  claim never uses files except [files.read, save_table]
+  // The only files that are changed are --out and --report, and only once they're known not to be
+  // inputs.
+  claim never uses files except [files.read, save_table, save_report]
   claim before save_table(out, _) {
-    out == options.out.path() and is_output_an_input(options) returned false
+    out == options.out.path() and is_an_input(out, options) returned false
   }
 
   // A table is only saved if there were IDs to look for, and interfaces to look in.
@@ -126,11 +166,12 @@ fn run(options: Options) {
   }
 
   // Both inputs have been read by now, so a failure here is --out's.
-  clashes = is_output_an_input(options) catch e { fail cannot_save(e) }
+  clashes = is_an_input(options.out.path(), options) catch e { fail cannot_save("link table", e) }
   if clashes {
     fail Failure.bad_input("--out can't be the inventory, or be among the dumps")
   }
 
+  destination = report_destination(options)
   for warning in findings.warnings { warn(warning) }
   if findings.mentions.is_empty() {
     fail Failure.bad_input("{options.configs.text()} has no interfaces")
@@ -138,7 +179,15 @@ fn run(options: Options) {
 
   traced = circuits.trace_circuits(ids, findings.mentions)
   save_table(options.out.path(), link_table.render(traced))
-  print_report(report_of(options, traced, findings).whole)
+  report = report_of(options, traced, findings)
+  match destination {
+    :screen => print_report(report.whole)
+    :file(path) => {
+      save_report(path, report.whole)
+      print_counts(report.counts)
+    }
+    :unusable(error) => fail cannot_save("report", error)
+  }
 }
 
 fn report_of(options: Options, traced: [Circuit], found: Findings) -> Report {
@@ -158,16 +207,28 @@ fn save_table(out: Path, text: Str) {
   claim before io.save_or_print(path, _) { path == out }
   claim if succeeds { io.save_or_print returned _ }
 
-  io.save_or_print(out, add => add(text)) catch e { fail cannot_save(e) }
+  io.save_or_print(out, add => add(text)) catch e { fail cannot_save("link table", e) }
 }
 
-fn cannot_save(error: io.Error) -> Failure { :write_failed("can't save the link table: {error}") }
+fn save_report(file: Path, text: Str) {
+  io.save_or_print(file, add => add(text)) catch e { fail cannot_save("report", e) }
+}
+
+fn cannot_save(what: Str, error: io.Error) -> Failure {
+  :write_failed("can't save the {what}: {error}")
+}
 
 fn print_report(text: Str) {
   claim if succeeds { io.printed() == text.bytes }
 
   io.with_stdout(add => add(text)) catch e {
     fail Failure.write_failed("the report is incomplete: {e}")
+  }
+}
+
+fn print_counts(text: Str) {
+  io.with_stdout(add => add(text)) catch e {
+    fail Failure.write_failed("the report is saved, but its counts can't be printed: {e}")
   }
 }
 

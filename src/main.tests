@@ -867,3 +867,179 @@ test "a reader that goes away ends the tool with 141" with scenarios {
     expect process.wait_for_exit(1m) == 141
   })
 }
+
+const saving = "{command} --report report.txt"
+const last_report = "never found  OLD-1\n".repeat(40)
+const nx_links = "{header}NX-1001,bergen.cfg,Gi0/1,oslo.cfg,Gi0/1\n"
+const nx_counts = """
+  Interfaces searched                      6
+  IDs in the inventory                     4
+    linked                                 1
+    flagged (on more than two interfaces)  1
+    single (on only one)                   1
+    never found                            1
+  Interfaces with several IDs              1
+
+  """
+
+// Runs a test's commands on a machine whose two devices have each kind of problem.
+fn with_problems(scene: fn()) {
+  bergen = """
+    hostname bergen
+    !
+    interface Gi0/1
+     description to oslo NX-1001
+    !
+    interface Gi0/2
+     description NX-2040
+    !
+    interface Gi0/3
+     description NX-2040
+    !
+    interface Gi0/4
+     description cid nx 3005
+    !
+
+    """
+  oslo = """
+    hostname oslo
+    !
+    interface Gi0/1
+     description to bergen NX-1001
+    !
+    interface Gi0/2
+     description NX-2040 NX-3005
+    !
+
+    """
+  ids = "NX-1001\nNX-2040\nNX-3005\nNX-4000\n"
+  with_inputs([("bergen.cfg", bergen), ("oslo.cfg", oslo)], ids, scene)
+}
+
+test "--report saves the report without the warnings, and prints just the counts" with scenarios {
+  problem_lines = """
+    flagged      NX-2040: bergen.cfg Gi0/2, bergen.cfg Gi0/3, oslo.cfg Gi0/2
+    single       NX-3005: oslo.cfg Gi0/2
+    never found  NX-4000
+    several IDs  oslo.cfg Gi0/2: NX-2040, NX-3005
+
+    """
+  whole = "{problem_lines}\n{nx_counts}"
+  stderr = "circuit-links: warning: notes.txt has no interface blocks\n"
+  with_problems(() => {
+    write_file("configs/notes.txt", "ask the carrier\n")
+    expect run_command(saving) == CommandResult { stdout: nx_counts, stderr }
+    expect read_file("links.csv") == nx_links
+    expect run_command(command) == CommandResult { stdout: whole, stderr }
+    expect read_file("links.csv") == nx_links
+    expect read_file("report.txt") == whole
+  })
+}
+
+test "a report with near misses replaces a longer one, and its two rows are printed"
+    with scenarios {
+  rows = """
+    IDs with near misses                     1
+      with two ends if corrected             1
+
+    """
+  with_problems(() => {
+    write_file("report.txt", last_report)
+    expect run_command("{saving} --near-misses") == CommandResult { stdout: nx_counts + rows }
+    expect read_file("links.csv") == nx_links
+    printed = run_command("{command} --near-misses").stdout
+    expect printed.contains("near miss    NX-3005: bergen.cfg Gi0/4 has \"nx 3005\"\n")
+    expect read_file("report.txt") == printed
+  })
+}
+
+test "with no problems, the saved report has only the counts" with scenarios {
+  counts = """
+    Interfaces searched                      2
+    IDs in the inventory                     1
+      linked                                 1
+      flagged (on more than two interfaces)  0
+      single (on only one)                   0
+      never found                            0
+    Interfaces with several IDs              0
+
+    """
+  bergen = "hostname bergen\n!\ninterface Gi0/1\n description to oslo NX-1001\n!\n"
+  oslo = "hostname oslo\n!\ninterface Gi0/1\n description to bergen NX-1001\n!\n"
+  with_inputs([("bergen.cfg", bergen), ("oslo.cfg", oslo)], "NX-1001\n", () => {
+    expect run_command(saving) == CommandResult { stdout: counts }
+    expect read_file("report.txt") == counts
+  })
+}
+
+test "a run that's refused, or can't save its table, keeps the last report" with scenarios {
+  with_problems(() => {
+    write_file("report.txt", last_report)
+    expect run_command("configs ids -o missing/links.csv --report report.txt")
+      == refusal(3, "can't save the link table: \"missing/links.csv\": no such file or folder")
+    expect read_file("report.txt") == last_report
+    write_file("ids", "\n")
+    expect run_command(saving) == refusal(2, "ids has no IDs")
+    expect read_file("report.txt") == last_report
+  })
+}
+
+test "if the report can't be saved, the new table stays and nothing is printed" with scenarios {
+  (path, reason) = each(
+    ("missing/report.txt", "no such file or folder"),
+    ("ids/report.txt", "it isn't a folder"),
+    ("links.csv/report.txt", "it isn't a folder"),
+    ("reports", "it's a folder"),
+    ("locked/old", "access is denied"),
+    ("locked/new", "access is denied"),
+  )
+  with_problems(() => {
+    write_file("reports/old", "")
+    write_file("locked/old", "")
+    main_host().edit_disk(disk => disk.denied.push("locked"))
+    expect run_command("{command} --report {path}")
+      == refusal(3, "can't save the report: \"{path}\": {reason}")
+    expect read_file("links.csv") == nx_links
+  })
+}
+
+test "a refusal, or a table that can't be saved, comes before a fault in the report's path"
+    with scenarios {
+  with_tool(() => {
+    write_file("locked/old", "")
+    write_file("empty/.keep", "")
+    main_host().edit_disk(disk => disk.denied.push("locked"))
+    option = "--report {each("missing/x", "ids/x", "locked/old")}"
+    expect run_command("empty ids -o links.csv {option}") == refusal(2, "empty has no interfaces")
+    expect run_command("configs ids -o x/links.csv {option}")
+      == refusal(3, "can't save the link table: \"x/links.csv\": no such file or folder")
+  })
+}
+
+test "the report can't replace an input, or go among the dumps" with scenarios {
+  with_tool(() => {
+    write_file("links.csv", "old")
+    for path in ["ids", "./ids", "configs/r1", "configs/site/../r1", "configs/site/report.txt"] {
+      expect run_command("{command} --report {path}")
+        == refusal(2, "--report can't be the inventory, or be among the dumps")
+    }
+
+    expect read_file("ids") == "AB-1\n"
+    expect read_file("configs/r1") == "interface e1\n description AB-1\n"
+    expect read_file("configs/site/report.txt") is none
+    expect read_file("links.csv") == "old"
+  })
+}
+
+test "the report can't replace the table, even one that isn't saved yet" with scenarios {
+  last: Text? = each(none, some(last_table))
+  with_tool(() => {
+    if last is some(text) { write_file("links.csv", text) }
+    for path in ["links.csv", "./links.csv", "configs/../links.csv"] {
+      expect run_command("{command} --report {path}")
+        == refusal(2, "--report and --out can't be the same file")
+    }
+
+    expect read_file("links.csv") == last
+  })
+}
