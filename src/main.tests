@@ -1,6 +1,6 @@
 // These tests run the real main on a simulated machine.
 import server/scenarios { CommandResult, read_file, run_command, start_command, write_file }
-import server/scenarios { check_all_or_nothing, check_concurrent, main_host }
+import server/scenarios { check_all_or_nothing, check_concurrent, main_host, set_disk_fault }
 import ./network { Id, Layout, Network, spelled }
 
 const command = "configs ids -o links.csv"
@@ -1041,5 +1041,81 @@ test "the report can't replace the table, even one that isn't saved yet" with sc
     }
 
     expect read_file("links.csv") == last
+  })
+}
+
+test "in a drawn network, --report saves what's printed without it, and prints its counts" (
+  devices: Network,
+  layout: Layout,
+  listed: List<Id>,
+  has_near_misses: Bool,
+) with scenarios {
+  scenarios.run(main, autostart: false, () => {
+    write_file("ids", listed.map(id => "WXYZ-{id}").join("\n"))
+    write_file("configs/empty", "")
+    for at, device in devices {
+      write_file("configs/r{at}", device.dump(layout).replace("AB-", "WXYZ-"))
+    }
+
+    option = if has_near_misses { "--near-misses" } else { "" }
+    write_file("links.csv", "old")
+    plain = run_command("{command} {option}")
+    table = read_file("links.csv")
+    write_file("links.csv", "old")
+    write_file("report.txt", last_report)
+    result = run_command("{saving} {option}")
+    counts =
+      plain.stdout.split_inclusive('\n').last_items(if has_near_misses { 9 } else { 7 }).join("")
+    expect result == CommandResult { ..plain, stdout: counts }
+    expect read_file("links.csv") == table
+    expect read_file("report.txt") == if plain.exit_code == 0 { plain.stdout } else { last_report }
+  })
+}
+
+// The two files aren't replaced as one, so the table is up to date from the start.
+test "whatever fails, the report is the old one or the new one" with scenarios {
+  with_problems(() => {
+    write_file("links.csv", nx_links)
+    write_file("report.txt", last_report)
+    check_all_or_nothing(saving)
+  })
+}
+
+test "a failing disk leaves no new report without its table, and no counts without their report"
+    with scenarios {
+  with_problems(() => {
+    whole = run_command(command).stdout
+    var outcomes = Set<(Int, Text, Text?, Text?)>()
+    for changes in 0..20 {
+      write_file("links.csv", last_table)
+      write_file("report.txt", last_report)
+      set_disk_fault(:error_after(changes), optional: true)
+      result = run_command(saving)
+      set_disk_fault(:ok)
+      outcomes.add(
+        (result.exit_code, result.stdout, read_file("links.csv"), read_file("report.txt"))
+      )
+    }
+
+    // A save also fails if its file is in place but can't be synced.
+    expect outcomes.keys() == [
+      (3, "", some(last_table), some(last_report)),
+      (3, "", some(nx_links), some(last_report)),
+      (3, "", some(nx_links), some(whole)),
+      (0, nx_counts, some(nx_links), some(whole)),
+    ]
+  })
+}
+
+test "of two runs at once that save one report, each prints its own counts" with scenarios {
+  with_tool(() => check_concurrent(saving, "configs/site ids -o site.csv --report report.txt"))
+}
+
+test "the report is saved even if nobody reads the counts" with scenarios {
+  with_problems(() => {
+    process = start_command(saving)
+    process.close_output()
+    expect process.wait_for_exit(1m) == 141
+    expect read_file("report.txt") == run_command(command).stdout
   })
 }
