@@ -10,6 +10,11 @@ SECONDS = 30
 rng = random.Random(1)
 
 
+def run_on(folder, *options):
+    command = [os.environ["PROGRAM"], folder, "ids", "-o", "links.csv", "--near-misses", *options]
+    return subprocess.run(command, capture_output=True, encoding="utf-8", check=True, timeout=SECONDS)
+
+
 def check(title, dumps, ids, problems, counts):
     os.mkdir(title)
     for name, text in dumps.items():
@@ -19,13 +24,13 @@ def check(title, dumps, ids, problems, counts):
         file.write("\n".join(ids))
 
     started = time.monotonic()
-    run = subprocess.run([os.environ["PROGRAM"], title, "ids", "-o", "links.csv", "--near-misses"],
-                         capture_output=True, encoding="utf-8", check=True, timeout=SECONDS)
+    run = run_on(title)
     print(f"{title}: {time.monotonic() - started:.2f} s")
     assert run.stderr == "", run.stderr
     printed, rows = run.stdout.split("\n\n")
     assert printed.splitlines() == problems, title
     assert [int(row.split()[-1]) for row in rows.splitlines()[-2:]] == counts, title
+    return printed, rows
 
 
 LAYOUTS = [
@@ -55,7 +60,12 @@ for device in range(2000):
 
 problems = [line for id in ids for line in [f"never found  {id}"] + near[id]]
 sizes = [len(lines) for lines in near.values() if lines]
-check("network", dumps, ids, problems, [len(sizes), sizes.count(2)])
+printed, rows = check("network", dumps, ids, problems, [len(sizes), sizes.count(2)])
+
+# Its report, of 250,000 lines, is saved just as it was printed.
+assert run_on("network", "--report", "report.txt").stdout == rows
+with open("report.txt", "rb") as file:
+    assert file.read() == f"{printed}\n\n{rows}".encode()
 
 
 def check_description(title, text, ids, quotes, found=()):

@@ -51,6 +51,8 @@ ln ids hard-ids
 for name in to-dump to-ids to-new to-link hard-ids; do
   expect_exit 2 "$PROGRAM" configs ids -o "$name"
   expect_text err "can't be the inventory"
+  expect_exit 2 "$PROGRAM" configs ids -o links.csv --report "$name"
+  expect_text err "--report can't be the inventory"
 done
 
 test ! -e configs/new
@@ -65,9 +67,45 @@ expect_text configs/r1 'interface e1'
 "$PROGRAM" configs ids -o /dev/stdout 2> err | cat > out
 expect_text out 'AB-1,r1,e1,r2,e2'
 
+# The report can't replace the table under another name, even before either exists.
+ln -s new.csv to-table
+ln -s . here
+for options in 'new.csv --report to-table' 'to-table --report new.csv' 'new.csv --report here/new.csv'; do
+  expect_exit 2 "$PROGRAM" configs ids -o $options
+  expect_text err "can't be the same file"
+done
+
+test ! -e new.csv
+
+# The report can go through a link, to another folder, to a named pipe or to a device.
+"$PROGRAM" configs ids -o links.csv > printed 2> err
+tail -n 7 printed > counts
+mkdir reports
+ln -s reports/today latest
+expect_exit 0 "$PROGRAM" --report latest configs ids -o links.csv
+cmp printed reports/today
+cmp counts out
+mkfifo report-pipe
+timeout 30 cat report-pipe > piped &
+expect_exit 0 "$PROGRAM" configs ids -o links.csv --report report-pipe
+wait $!
+cmp printed piped
+expect_exit 0 "$PROGRAM" configs ids -o /dev/null --report /dev/null
+cmp counts out
+expect_exit 0 "$PROGRAM" configs ids -o links.csv --report /dev/stdout
+cat printed counts | cmp - out
+
+# A link that leads nowhere can't be checked, but the table is still saved.
+ln -s loop loop
+expect_exit 3 "$PROGRAM" configs ids -o new.csv --report loop
+expect_text err "can't save the report"
+test ! -s out
+diff expected new.csv
+
 expect_exit 2 "$PROGRAM" missing ids --out links.csv
 expect_text err 'no such file or folder'
 
 expect_exit 0 "$PROGRAM" --help
 expect_text out usage
 expect_text out --near-misses
+expect_text out '--report FILE'
