@@ -116,16 +116,37 @@ fn run(options: Options) {
     out == options.out.path() and is_an_input(out, options) returned false
   }
 
+  // A report is only saved after its table, and not over it.
+  claim before save_report(file, _) {
+    options.report is some(named)
+      and file == named.path()
+      and is_an_input(file, options) returned false
+      and would_replace_table(file, options) returned false
+      and save_table returned _
+  }
+
+  // With --report, only the counts are printed, and only once the report is saved.
+  claim never uses Stdout except [save_table, save_report, print_report, print_counts]
+  claim before print_report(_) { options.report is none }
+  claim before print_counts(_) { save_report returned _ }
+  claim save_report.calls.size <= 1 and print_counts.calls.size <= 1
+
   // A table is only saved if there were IDs to look for, and interfaces to look in.
   claim before save_table(_, _) {
     any read_inventory(_) returned listed { not listed.is_empty() }
       and any configs.search_folder(_, _, _, _) returned found { not found.mentions.is_empty() }
   }
 
-  // A run that's refused leaves the last table as it was, and prints no report.
-  claim if fails Failure.bad_input(_) { save_table never called and print_report never called }
+  // A run that's refused leaves the last table and report as they were, and prints no report.
+  claim if fails Failure.bad_input(_) {
+    save_table never called
+      and save_report never called
+      and print_report never called
+      and print_counts never called
+  }
 
-  // The table and the report are both made from this inventory and this folder's search.
+  // The table and the report are both made from this inventory and this folder's search. It's the
+  // same report whether it's printed or saved, and the counts that are printed are its own.
   claim if succeeds {
     any read_inventory(given) returned listed {
       any configs.search_folder(folder, skipped, searched_with, _) returned found {
@@ -136,10 +157,15 @@ fn run(options: Options) {
           and any save_table(_, saved) returned _ {
             saved == link_table.render(circuits.trace_circuits(listed, found.mentions))
           }
-          and any print_report(printed) returned _ {
-            printed
-              == report_of(options, circuits.trace_circuits(listed, found.mentions), found).whole
-          }
+          and if circuits.trace_circuits(listed, found.mentions) returns statuses
+              and report_of(options, statuses, found) returns made {
+                if options.report is none {
+                  any print_report(printed) returned _ { printed == made.whole }
+                } else {
+                  any save_report(_, saved) returned _ { saved == made.whole }
+                    and any print_counts(printed) returned _ { printed == made.counts }
+                }
+              }
       }
     }
   }
@@ -206,11 +232,17 @@ fn save_table(out: Path, text: Str) {
   claim never uses files except [io.save_or_print]
   claim before io.save_or_print(path, _) { path == out }
   claim if succeeds { io.save_or_print returned _ }
+  claim if fails { fails Failure.write_failed(_) }
 
   io.save_or_print(out, add => add(text)) catch e { fail cannot_save("link table", e) }
 }
 
 fn save_report(file: Path, text: Str) {
+  claim never uses files except [io.save_or_print]
+  claim before io.save_or_print(path, _) { path == file }
+  claim if succeeds { io.save_or_print returned _ }
+  claim if fails { fails Failure.write_failed(_) }
+
   io.save_or_print(file, add => add(text)) catch e { fail cannot_save("report", e) }
 }
 
@@ -220,6 +252,7 @@ fn cannot_save(what: Str, error: io.Error) -> Failure {
 
 fn print_report(text: Str) {
   claim if succeeds { io.printed() == text.bytes }
+  claim if fails { fails Failure.write_failed(_) }
 
   io.with_stdout(add => add(text)) catch e {
     fail Failure.write_failed("the report is incomplete: {e}")
@@ -227,6 +260,9 @@ fn print_report(text: Str) {
 }
 
 fn print_counts(text: Str) {
+  claim if succeeds { io.printed() == text.bytes }
+  claim if fails { fails Failure.write_failed(_) }
+
   io.with_stdout(add => add(text)) catch e {
     fail Failure.write_failed("the report is saved, but its counts can't be printed: {e}")
   }

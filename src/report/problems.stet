@@ -24,6 +24,9 @@ pub fn render(traced: [Circuit], mentions: Mentions, near_misses: NearMisses? = 
     }
   }
 
+  // Whoever sees just the counts sees the ones that the report ends with.
+  claim result.whole.bytes.ends_with(result.counts.bytes)
+
   lines = problem_lines(traced, mentions)
   rows = count_rows(traced, mentions)
   near = near_misses else return laid_out(lines, rows)
