@@ -60,6 +60,7 @@
 ### Saving the report
 - A `--report` that's the inventory, is in the folder of dumps or is the table's file is refused with 2, even by a link, and nothing is saved. Both options may name one pipe or device, such as `/dev/null`.
 - Any other fault in the report's path, even one that keeps it from being checked, is reported after the table is saved, with 3.
-- Like the table, the report follows a symbolic link, and can go to a pipe or a device, which is written in order and so may get only a part. With `/dev/stdout`, the whole report is printed, and then the counts again.
+- Like the table, the report follows a symbolic link, and can go to a named pipe or a device, which is written in order and so may get only a part. With `/dev/stdout`, the whole report is printed, and then the counts again.
+- If the disk fails just as a file is replaced, the run exits with 3 though the new file may be in place.
 - If the report is saved but the counts can't be printed, both files stay, and the run fails.
 - The two files are replaced one after the other. So a run that's killed between them leaves the new table and the last report, and two runs at once may leave one's table and the other's report.

@@ -27,6 +27,16 @@ And out/links.csv holds:
 
 It exits with 0 even if there are problems to clean up, with 2 for a wrong command line or input that it can't read, and with 3 if it can't write its output. An inventory with no IDs, or a folder with no interfaces, is likely a failed export, so it's refused with 2 as well, and the last table stays.
 
+## Saving the report
+`--report FILE` saves the report, to compare with the next run's, and prints just the counts:
+
+    out/circuit-links example/configs example/inventory.csv --column "Circuit ID" -o out/links.csv --report out/report.txt
+
+FILE gets exactly what's printed without the option, including any near misses. Warnings still go to standard error, and aren't in it.
+- A file that's already there is replaced, whole or not at all. If the run is refused, or the table can't be saved, the last report stays.
+- The table is saved first. If the report then can't be saved, the new table stays, no counts are printed, and the run says why and exits with 3.
+- FILE can't be the inventory, be in the folder of dumps, or be the table's file. That's refused with 2, and nothing is saved.
+
 ## Input
 - **The inventory** has an ID on each line. With `--column NAME`, it's a CSV table whose first row names the columns.
 - **The folder** has a file for each device, and may have subfolders. It can mix Cisco-style `interface NAME` blocks, including IOS XR's `formal` layout, with Junos, in braces or as `set` commands. A file gets a warning if it has no such blocks, if its braces don't match, or if it has a pager's prompt that isn't erased.
@@ -71,21 +81,23 @@ Proved, for a run that finishes:
 - **The report.** Every other ID has exactly one problem line, which begins with its status and the ID. So does each interface with two or more IDs, whose line begins with its name. Apart from near misses there are no other problem lines, and no name can break a line in two. Each count is beside its own label.
 - **Near misses.** Each one quotes text from a description in its own interface's block, and some of that text spells its ID. That ID is never found, or is single on another interface. Finding where the descriptions are, and which letters count as alike, are only tested.
 - **What the option adds.** Given the same blocks, it changes no interface's IDs and no row of the table. The report keeps every problem line and count, in order, and gains only a line for each near miss, below its ID's, and two rows.
-- **The run.** The table that's passed on to be saved and the report that's printed are those of this inventory and this folder. No file is written but `--out`.
+- **The run.** The table that's passed on to be saved and the report that's printed are those of this inventory and this folder. No file is written but `--out` and `--report`.
+- **Saving the report.** Given the same IDs, mentions and near misses, the text that's passed on to be saved is the one that's printed without `--report`. It's only passed on once the table is saved. The counts that it ends with are printed once it's saved, and nothing else is, unless a file that you named is standard output.
 - **Refusals.** No table is saved unless the inventory has an ID and the folder has an interface. A run that refuses its input saves nothing, and prints no report. The exit code and the message are only tested.
 
 Checked on every run:
 - An ID that the search reports really is in the text, or else the run stops.
-- `--out` isn't the inventory or among the dumps, even by a link. It's proved that this check comes before the save, and the check itself is tested.
+- `--out` isn't the inventory or among the dumps, even by a link. Nor is `--report`, which isn't the table's file either. It's proved that these checks come before each file's save, and the checks themselves are tested.
 
 Only tested:
 - The rest of splitting a dump into blocks: where each ends, and what it's named. So it's only tested that a port that's declared on several lines is one interface, and can't be linked to itself. Mixes of Cisco-style lines are compared with a plain model. Drawn networks are written out in each layout, with comments, banners, annotations and pager prompts, and the whole output is compared with what was put in them. These dumps and the hand-written ones aren't exports from real devices.
 - That the search reports every occurrence of every ID, and how neighbors outside ASCII are treated. Both are compared with a plain search on generated text.
 - That no near miss is overlooked, which stretches don't count, how much is quoted, and which IDs would have two ends. These are compared with plain models, on generated text and on drawn networks in each layout.
 - That `--near-misses` leaves the blocks, the warnings, the exit code and the lining up of the counts as they are. Drawn networks are run with it and without.
+- That `--report` leaves the search, the table, the warnings and the exit code as they are, and that its file holds the report. Drawn networks are run with it and without, and so is one with a report of 250,000 lines.
 - That the saved file holds the table, listing the folder, which files count as hidden, decoding their text, reading a CSV inventory, and the warnings.
 - The table's quoting, the lining up of the counts, and the rest of each problem line: the interfaces after an ID, or the IDs after an interface.
-- That the table is saved whole or not at all, even if the power fails.
+- That the table and the report are each saved whole or not at all, even if the power fails.
 - That damaged dumps of several megabytes, which repeat one odd line or mark, are read in seconds at most.
 - A network of 900 devices, 90,000 interfaces and 20,000 IDs, whose whole output is checked. It takes under a second.
 - Near misses on 200,000 interfaces with 50,000 IDs that are all mistyped, and in descriptions of a megabyte.
