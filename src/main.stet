@@ -230,6 +230,7 @@ fn report_of(options: Options, traced: [Circuit], found: Findings) -> Report {
 
 fn save_table(out: Path, text: Str) {
   claim never uses files except [io.save_or_print]
+  claim never uses Stdout except [io.save_or_print]
   claim before io.save_or_print(path, _) { path == out }
   claim if succeeds { io.save_or_print returned _ }
   claim if fails { fails Failure.write_failed(_) }
@@ -239,6 +240,7 @@ fn save_table(out: Path, text: Str) {
 
 fn save_report(file: Path, text: Str) {
   claim never uses files except [io.save_or_print]
+  claim never uses Stdout except [io.save_or_print]
   claim before io.save_or_print(path, _) { path == file }
   claim if succeeds { io.save_or_print returned _ }
   claim if fails { fails Failure.write_failed(_) }
