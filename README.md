@@ -71,26 +71,29 @@ Its limits:
 [NOTES.md](NOTES.md) has the finer rules, for the input and for near misses.
 
 ## What's proved, and what's tested
-Proved, for a run that finishes:
+The proofs cover the way from interface blocks to the table and the report. Splitting a dump into those blocks is almost all only tested, and for Junos entirely so. If a dump is misread, a link can be wrong though every rule below holds. It's also only tested that a run accepts good input and finishes.
+
+Proved:
 - **The inventory.** A plain list's IDs are just its lines that aren't blank, without the spaces around them.
-- **Cisco-style blocks.** Each line that's taken for an `interface` line begins a block, and no line is in two blocks. Telling those lines, and gathering the blocks by name, are only tested.
-- **Finding IDs.** An ID that's found in a block is in the inventory, and is somewhere in that block with no ASCII letter, digit, dash or slash next to it. An ID that has other ASCII characters or the block's edge on both sides is found, unless it's inside a longer one that's found and begins with it, and no prefix of it counts anywhere inside it. That last sentence supposes that the library's search reports every occurrence.
-- **Crediting them.** Every regular file in the folder's listing is read, unless it's hidden or is the inventory. Each block that its dump is split into becomes an interface of that device, and an interface has just the IDs that are found in its own block.
-- **Statuses.** Every inventory ID gets exactly one. It's never found, single, linked or flagged as it's on none, one, two or more interfaces, and the status names just those interfaces. So a link joins exactly two distinct interfaces, and an ID that was found on more than two is in no link.
+- **Cisco-style blocks.** Each line that's taken for an `interface` line begins a block, and no line is in two blocks.
+- **No false matches.** An ID that's found in a block is in the inventory, and is somewhere in that block with no ASCII letter, digit, dash or slash next to it.
+- **No missed matches.** An ID is found if on each side it has the block's edge, or an ASCII character that isn't a letter, digit, dash or slash. The one exception is a prefix: inside such a mention of `AB-1.2`, the ID `AB-1` never counts. Both rules suppose that the search library reports every occurrence, which is only tested.
+- **Which interface gets an ID.** Every regular file in the folder's listing is read, unless it's hidden or is the inventory. Each of its blocks becomes an interface of that device, and has just the IDs that are found in that block.
+- **Statuses.** Every inventory ID gets exactly one: never found if it's on no interface, single on one, linked on two, and flagged on more. The status names just those interfaces. So a link joins exactly two distinct interfaces, and a flagged ID is in no link. Interfaces are distinct if their files or their names differ, so a port in two copies of a dump counts twice.
 - **The table.** The CSV writer is given the header, then a row for each linked ID with its two ends, and nothing else.
-- **The report.** Every other ID has exactly one problem line, which begins with its status and the ID. So does each interface with two or more IDs, whose line begins with its name. Apart from near misses there are no other problem lines, and no name can break a line in two. Each count is beside its own label.
+- **The report.** Each ID that isn't linked has exactly one problem line, which begins with its status and the ID. Each interface with two or more IDs has one too, which names it. Apart from near misses there are no other problem lines, and no name can break a line in two. Each count is beside its own label.
 - **Near misses.** Each one quotes text from a description in its own interface's block, and some of that text spells its ID. That ID is never found, or is single on another interface. Finding where the descriptions are, and which letters count as alike, are only tested.
-- **What the option adds.** Given the same blocks, it changes no interface's IDs and no row of the table. The report keeps every problem line and count, in order, and gains only a line for each near miss, below its ID's, and two rows.
-- **The run.** The table that's passed on to be saved and the report that's printed are those of this inventory and this folder. No file is written but `--out` and `--report`.
-- **Saving the report.** Given the same IDs, mentions and near misses, the text that's passed on to be saved is the one that's printed without `--report`. It's only passed on once the table is saved. The counts that it ends with are printed once it's saved, and nothing else is, unless a file that you named is standard output.
+- **What `--near-misses` adds.** Given the same blocks, it changes no interface's IDs and no row of the table. The report keeps every problem line and count, in order. It gains only a line for each near miss, below its ID's line, and two rows of counts.
+- **The run.** A run that succeeds makes the table and the report from this inventory and this folder. It hands the table over to be saved, and without `--report` it prints the report. No file is written but `--out` and `--report`. It's only tested that no second table replaces that one, and that no second report is printed.
+- **Saving the report.** Given the same IDs and near misses in each block, the text that's handed over to be saved is the one that's printed without `--report`. The table is saved first, then the report, and then the counts that the report ends with are printed. Nothing else goes to standard output, unless you named it as one of the files.
 - **Refusals.** No table is saved unless the inventory has an ID and the folder has an interface. A run that refuses its input saves nothing, and prints no report. The exit code and the message are only tested.
 
 Checked on every run:
-- An ID that the search reports really is in the text, or else the run stops.
-- `--out` isn't the inventory or among the dumps, even by a link. Nor is `--report`, which isn't the table's file either. It's proved that these checks come before each file's save, and the checks themselves are tested.
+- An ID that the search library reports really is in the text, or else the run stops. "No false matches" rests on this check.
+- Neither `--out` nor `--report` leads to the inventory or into the folder of dumps, and `--report` doesn't lead to the table's file. It's proved that these checks come before each save, and the checks themselves are only tested. They follow symbolic links, so a link in the folder that points out of it passes, and the file that it points to is replaced.
 
 Only tested:
-- The rest of splitting a dump into blocks: where each ends, and what it's named. So it's only tested that a port that's declared on several lines is one interface, and can't be linked to itself. Mixes of Cisco-style lines are compared with a plain model. Drawn networks are written out in each layout, with comments, banners, annotations and pager prompts, and the whole output is compared with what was put in them. These dumps and the hand-written ones aren't exports from real devices.
+- The rest of splitting a dump into blocks: Junos, banners, pager prompts, which lines are `interface` lines, where each block ends, what it's named, and joining the blocks that share a name. So it's only tested that a port that's declared on several lines is one interface, and can't be linked to itself. Mixes of Cisco-style lines are compared with a plain model. Drawn networks are written out in each layout, with comments, banners, annotations and pager prompts, and the whole output is compared with what was put in them. These dumps and the hand-written ones aren't exports from real devices.
 - That the search reports every occurrence of every ID, and how neighbors outside ASCII are treated. Both are compared with a plain search on generated text.
 - That no near miss is overlooked, which stretches don't count, how much is quoted, and which IDs would have two ends. These are compared with plain models, on generated text and on drawn networks in each layout.
 - That `--near-misses` leaves the blocks, the warnings, the exit code and the lining up of the counts as they are. Drawn networks are run with it and without.
