@@ -1,8 +1,7 @@
 # Notes
 
 ## Open questions
-- The ticket for `--report` lets the engineer choose where the report goes. But rule 7 outranks that, so it's refused wherever `--out` is: as the inventory, or anywhere in the folder of dumps, where the next run would read it as one. Should a hidden name in that folder be allowed, for both options, since no run reads it?
-- The ticket doesn't say what happens if `--report` and `--out` name one file. That's refused, since the report would replace the table, which alone lists the linked IDs (rule 6).
+None.
 
 ## Rules that must always hold
 1. An ID is found only where the characters on either side of it aren't letters, digits, dashes or slashes.
@@ -58,7 +57,7 @@
 - With the option, its two counts are printed even when they're 0.
 
 ### Saving the report
-- A `--report` that's the inventory, is in the folder of dumps or is the table's file is refused with 2, even by a link, and nothing is saved. Both options may name one pipe or device, such as `/dev/null`.
+- A `--report` that's the inventory, is in the folder of dumps or is the table's file is refused with 2, even by a link, and nothing is saved. A hidden name in that folder is refused too, for both options. Both options may name one pipe or device, such as `/dev/null`.
 - Any other fault in the report's path, even one that keeps it from being checked, is reported after the table is saved, with 3.
 - Like the table, the report follows a symbolic link, and can go to a named pipe or a device, which is written in order and so may get only a part. With `/dev/stdout`, the whole report is printed, and then the counts again.
 - If the disk fails just as a file is replaced, the run exits with 3 though the new file may be in place.

@@ -839,7 +839,10 @@ test "a subfolder that can't be looked at fails the run" with scenarios {
 
 test "the table can't replace an input, or go among the dumps" with scenarios {
   with_tool(() => {
-    for out in ["ids", "./ids", "configs/r1", "configs/site/../r1", "configs/site/links.csv"] {
+    for out in [
+      "ids", "./ids", "configs/r1", "configs/site/../r1", "configs/site/links.csv",
+      "configs/.links.csv",
+    ] {
       expect run_command("configs ids -o {out}")
         == refusal(2, "--out can't be the inventory, or be among the dumps")
     }
@@ -1019,7 +1022,10 @@ test "a refusal, or a table that can't be saved, comes before a fault in the rep
 test "the report can't replace an input, or go among the dumps" with scenarios {
   with_tool(() => {
     write_file("links.csv", "old")
-    for path in ["ids", "./ids", "configs/r1", "configs/site/../r1", "configs/site/report.txt"] {
+    for path in [
+      "ids", "./ids", "configs/r1", "configs/site/../r1", "configs/site/report.txt",
+      "configs/.report.txt",
+    ] {
       expect run_command("{command} --report {path}")
         == refusal(2, "--report can't be the inventory, or be among the dumps")
     }
