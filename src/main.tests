@@ -1,4 +1,6 @@
 // These tests run the real main on a simulated machine.
+import file_details
+import system
 import server/scenarios { CommandResult, read_file, run_command, start_command, write_file }
 import server/scenarios { check_all_or_nothing, check_concurrent, main_host, set_disk_fault }
 import ./network { Id, Layout, Network, spelled }
@@ -1123,5 +1125,45 @@ test "the report is saved even if nobody reads the counts" with scenarios {
     process.close_output()
     expect process.wait_for_exit(1m) == 141
     expect read_file("report.txt") == run_command(command).stdout
+  })
+}
+
+fn make_link(at: Str, target: Str) {
+  main_host().edit_disk(disk => {
+    with Fs, Disk, FileInfo, FileControl = edit disk {
+      file_details.make_symlink(system.any_path(target), system.any_path(at)) catch e {
+        panic("can't make the link: {e}")
+      }
+    }
+  })
+}
+
+const stored_dump = "interface e3\n description AB-1\n"
+
+test "no output is saved through a link that's among the dumps" with scenarios {
+  with_tool(() => {
+    write_file("store/z", stored_dump)
+    write_file("links.csv", "old")
+    make_link("configs/z", "../store/z")
+    make_link("configs/site/.all", "../../store")
+    make_link("configs/loop", "loop")
+    make_link("to-z", "configs/z")
+    make_link("to-link", "to-z")
+    make_link("to-all", "configs/site/.all")
+    for path in [
+      "configs/z", "configs/site/.all/z", "configs/site/.all/new", "configs/site/.all/../new",
+      "to-z", "to-link", "to-all/z", "to-link/x", "configs/loop",
+    ] {
+      expect run_command("configs ids -o {path}")
+        == refusal(2, "--out can't be the inventory, or be among the dumps")
+      expect run_command("{command} --report {path}")
+        == refusal(2, "--report can't be the inventory, or be among the dumps")
+    }
+
+    expect read_file("store/z") == stored_dump
+    expect read_file("store/new") is none and read_file("new") is none
+    expect read_file("links.csv") == "old"
+    expect run_command("configs ids -o configs/../links.csv").exit_code == 0
+    expect read_file("links.csv") == usual_links
   })
 }

@@ -57,6 +57,29 @@ done
 
 test ! -e configs/new
 
+# So is a dump that the folder only links to, whatever the way to that link.
+mkdir store
+odd=$(printf 'bod\370')
+printf 'interface e3\n' > store/z
+ln -s ../store/z configs/z
+ln -s "$PWD/store" "configs/$odd"
+ln -s configs/z to-z
+ln -s "$PWD/to-z" to-to-z
+ln -s "configs/$odd" to-store
+rm links.csv
+for name in configs/z "$PWD/configs/z" "configs/$odd/z" "configs/$odd/new" to-z to-to-z to-store/z; do
+  expect_exit 2 "$PROGRAM" configs ids -o "$name"
+  expect_text err "--out can't be the inventory"
+  expect_exit 2 "$PROGRAM" configs ids -o links.csv --report "$name"
+  expect_text err "--report can't be the inventory"
+done
+
+expect_text store/z 'interface e3'
+test ! -e store/new
+test ! -e links.csv
+expect_exit 0 "$PROGRAM" configs ids -o configs/../links.csv
+diff expected links.csv
+
 # A link to somewhere else is followed, and a dump's second name doesn't let the dump be changed.
 ln -s elsewhere.csv to-elsewhere
 expect_exit 0 "$PROGRAM" configs ids -o to-elsewhere
