@@ -1167,3 +1167,72 @@ test "no output is saved through a link that's among the dumps" with scenarios {
     expect read_file("links.csv") == usual_links
   })
 }
+
+// The places on a disk with drawn links. Those that can be a link say how to get back to the top.
+table Place   | path: Str         | top: Str? {
+  dumps       | "configs"         | none
+  site        | "configs/site"    | none
+  store       | "store"           | none
+  stored      | "store/z"         | none
+  among_dumps | "configs/a"       | ".."
+  hidden      | "configs/site/.b" | "../.."
+  in_store    | "store/c"         | ".."
+  beside      | "d"               | "."
+}
+
+table Step | text: Str {
+  up       | ".."
+  stay     | "."
+  dump     | "z"
+  link     | "a"
+  other    | "c"
+  unused   | "new"
+}
+
+type Steps = List<Step> where it.size <= 2
+
+data Route { is_absolute: Bool, place: Place, steps: Steps }
+
+fn Route.written(self, top: Str) -> Text {
+  start = if @is_absolute { "/here" } else { top }
+  "{start}/{@place.path}" + @steps.map(step => "/{step.text}").join("")
+}
+
+// Returns a run's exit code, and the files that it changed.
+fn saved_by(arguments: Str, links: [(Text, Text)]) -> (Int, List<Text>) {
+  var outcome = (0, List<Text>())
+  with_tool(() => {
+    write_file("store/z", stored_dump)
+    for (at, target) in links { make_link(at, target) }
+    before = main_host().edit_disk(disk => disk.files)
+    exit_code = run_command(arguments).exit_code
+    after = main_host().edit_disk(disk => disk.files)
+    outcome = (exit_code, after.keys().filter(name => after.get(name) != before.get(name)))
+  })
+
+  outcome
+}
+
+// A path that needs a link among the dumps can't be saved to once that link is gone. Any other path
+// doesn't depend on it.
+test "links among the dumps never change what's saved, except to have the run refused" (
+  targets: [Route; 4],
+  steps: Steps,
+  is_absolute: Bool,
+  is_report: Bool,
+) with scenarios {
+  places = Place.all.filter(place => place.top is not none)
+  var links = List<(Text, Text)>()
+  for at, place in places {
+    links.push((place.path, targets[at].written(place.top else ".")))
+  }
+
+  other_links = links.filter(((at, _)) => not at.starts_with("configs/"))
+  for place in places {
+    path = Route { is_absolute, place, steps }.written(".")
+    arguments = if is_report { "{command} --report {path}" } else { "configs ids -o {path}" }
+    (outcome, without) = (saved_by(arguments, links), saved_by(arguments, other_links))
+    expect outcome == without or (outcome == (2, []) and without.0 != 0)
+    expect outcome.1.all(name => not name.starts_with("configs/"))
+  }
+}
