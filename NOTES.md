@@ -1,7 +1,7 @@
 # Notes
 
 ## Open questions
-None.
+- If `c/z.cfg` is a link to `../store/z.cfg`, should `-o store/z.cfg` be refused too? It goes by way of no link in the folder, and no run reads that file, so it's allowed and replaces it.
 
 ## Rules that must always hold
 1. An ID is found only where the characters on either side of it aren't letters, digits, dashes or slashes.
@@ -19,6 +19,7 @@ None.
 13. The report that `--report` saves is, byte for byte, what the same run prints without the option.
 14. The counts that `--report` prints are the ones in the saved report.
 15. A report is saved whole or not at all, only after its table, and never over it.
+16. No output is saved in the folder of dumps, or through a link that's in it.
 
 ## Other rules
 - Letters, digits and dashes are those of any script, such as `é` and `–`. The only slash is `/`. A combining accent doesn't join on to an ID, and nor does a Windows-1252 dash or letter such as `Š`, whose byte is a control character in Latin-1.
@@ -33,6 +34,7 @@ None.
 - Files are UTF-8, or UTF-16 with a byte-order mark. A line that isn't valid UTF-8 is read as Latin-1, and a byte-order mark at the start of any line is dropped. A pager's `--More--`, `---- More ----` or `<--- More --->` prompt, with the codes that highlight and erase it, is ignored. One that runs on into its line with no such codes gets a warning.
 - A device is named by its file's path below the folder. Two files with the same hostname are two devices, and get a warning. A file whose unindented `hostname` or `sysname` lines give two different names gets one warning, and the exit code stays the same. The spaces around a name don't matter, and its case does.
 - Hidden files and folders are skipped, and so is the inventory if it's in the folder. Symbolic links and special files are skipped with a warning. A dump that can't be read fails the run, and the old table stays.
+- An output path is refused with 2 if any symbolic link on its way is in the folder of dumps, even one that's hidden or leads nowhere. One that only passes through the folder, as `c/../links.csv` does, is allowed.
 - A Cisco-style block is an unindented `interface` line and the indented lines below it. A separator, which is an unindented `!` or `#` without words, ends it. With words, that's a comment, and is in the block if more indented lines of the block follow.
 - A block with no indented lines runs up to the first `exit`, separator or `interface` line, and has every line above that one, even a comment or a banner. If an indented line or the dump's end comes first, it has only its own line. In a dump where some block has an indented line, and below an `interface` line that has a setting after its name, unindented lines count only if `exit` is what ends them.
 - A comment at the end of an unindented block is part of it. So in a dump that indents no block, a comment that's right above an `interface` line counts for the interface before, unless a separator or `exit` comes between. In an indented dump, it counts for neither.

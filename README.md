@@ -35,7 +35,7 @@ It exits with 0 even if there are problems to clean up, with 2 for a wrong comma
 FILE gets exactly what's printed without the option, including any near misses. Warnings still go to standard error, and aren't in it.
 - A file that's already there is replaced, whole or not at all. If the run is refused, or the table can't be saved, the last report stays.
 - The table is saved first. If the report then can't be saved, the new table stays, no counts are printed, and the run says why and exits with 3.
-- FILE can't be the inventory, be in the folder of dumps, or be the table's file. That's refused with 2, and nothing is saved.
+- Like the table, FILE can't be the inventory, be in the folder of dumps, or go by way of a symbolic link that's in it. Nor can it be the table's file. That's refused with 2, and nothing is saved.
 
 ## Input
 - **The inventory** has an ID on each line. With `--column NAME`, it's a CSV table whose first row names the columns.
@@ -90,7 +90,7 @@ Proved:
 
 Checked on every run:
 - An ID that the search library reports really is in the text, or else the run stops. "No false matches" rests on this check.
-- Neither `--out` nor `--report` leads to the inventory or into the folder of dumps, and `--report` doesn't lead to the table's file. It's proved that these checks come before each save, and the checks themselves are only tested. They follow symbolic links, so a link in the folder that points out of it passes, and the file that it points to is replaced.
+- Neither `--out` nor `--report` leads to the inventory, into the folder of dumps or through a symbolic link that's in it, and `--report` doesn't lead to the table's file. It's proved that these checks come before each save, and the checks themselves are only tested. One test draws links inside and outside the folder. A link that's changed between the check and the save isn't noticed.
 
 Only tested:
 - The rest of splitting a dump into blocks: Junos, banners, pager prompts, which lines are `interface` lines, where each block ends, what it's named, and joining the blocks that share a name. So it's only tested that a port that's declared on several lines is one interface, and can't be linked to itself. Mixes of Cisco-style lines are compared with a plain model. Drawn networks are written out in each layout, with comments, banners, annotations and pager prompts, and the whole output is compared with what was put in them. These dumps and the hand-written ones aren't exports from real devices.

@@ -15,6 +15,7 @@ import report/problems { Report }
 import ./configs { Findings }
 import ./encoding
 import ./inventory
+import ./symlinks
 
 // Maps the links between interfaces, by finding circuit IDs in configuration dumps.
 data Options {
@@ -68,8 +69,10 @@ fn read_inventory(options: Options) -> Set<Text> {
 }
 
 // Saving over an input would destroy it, and a file that's saved among the dumps would be read as
-// one next time.
+// one next time. A link among them may lead to a dump that's kept elsewhere.
 fn is_an_input(output: Path, options: Options) -> Bool {
+  if symlinks.goes_by_link_in(output, options.configs.path()) { return true }
+
   // A save follows a symbolic link, even to a file that doesn't exist yet.
   out = file_details.resolve_link(output)
   io.is_same_file(out, options.inventory.path()) or io.is_within(out, options.configs.path())
@@ -93,14 +96,12 @@ type Destination = screen | file(Path) | unusable(io.Error)
 
 fn report_destination(options: Options) -> Destination {
   path = options.report?.path() else return :screen
-  (is_input, is_table) = (is_an_input(path, options), would_replace_table(path, options)) catch e {
-    return :unusable(e)
-  }
-
+  is_input = is_an_input(path, options) catch e { return :unusable(e) }
   if is_input {
     fail Failure.bad_input("--report can't be the inventory, or be among the dumps")
   }
 
+  is_table = would_replace_table(path, options) catch e { return :unusable(e) }
   if is_table {
     fail Failure.bad_input("--report and --out can't be the same file")
   }
