@@ -242,6 +242,84 @@ test "two devices in one file are read as one, with a warning" with scenarios {
   })
 }
 
+const first_end = "interface Gi0/1\n description NX-1001\n!\n"
+
+const one_link = """
+  Interfaces searched                      2
+  IDs in the inventory                     1
+    linked                                 1
+    flagged (on more than two interfaces)  0
+    single (on only one)                   0
+    never found                            0
+  Interfaces with several IDs              0
+
+  """
+
+fn prompt_warning(device: Str) -> Text {
+  "circuit-links: warning: {device} has a pager's prompt that isn't erased, "
+    + "so an ID may go to the wrong interface\n"
+}
+
+test "a prompt of Junos's that isn't erased gets a warning" with scenarios {
+  b = each(
+    "set interfaces ge-0/0/1 description NX-1001\n---(more)---set interfaces ge-0/0/1 mtu 9000\n",
+    """
+      interfaces \{
+          ge-0/0/1 \{
+              description NX-1001;
+      ---(more 7%)---        mtu 9000;
+          }
+      }
+
+      """,
+  )
+  with_inputs([("a.cfg", first_end), ("b.conf", b)], "NX-1001\n", () => {
+    expect run_command(command)
+      == CommandResult { stdout: one_link, stderr: prompt_warning("b.conf") }
+  })
+}
+
+test "Junos's and HP's prompts are ignored if they're erased or alone on a line" with scenarios {
+  hp = "interface 1\n   untagged vlan 1\n"
+    + "-- MORE --, next page: Space, next line: Enter, quit: Control-C"
+    + "\u{1b}[24;1H\u{1b}[2K\u{1b}[24;1H   name \"NX-1001\"\n   exit\n"
+  junos = """
+    interfaces \{
+        ge-0/0/1 \{
+            vlan-tagging;
+    ---(more 45%)---\r{" ".repeat(40)}\r        unit 10 \{
+                description NX-1001;
+            }
+    ---(more 100%)---
+            unit 20 \{
+                description NX-1002;
+            }
+        }
+    }
+
+    """
+  printed = """
+    flagged      NX-1001: a.cfg Gi0/1, hp.cfg 1, j.conf ge-0/0/1.10
+    single       NX-1002: j.conf ge-0/0/1.20
+
+    Interfaces searched                      5
+    IDs in the inventory                     2
+      linked                                 0
+      flagged (on more than two interfaces)  1
+      single (on only one)                   1
+      never found                            0
+    Interfaces with several IDs              0
+
+    """
+  with_inputs(
+    [("a.cfg", first_end), ("hp.cfg", hp), ("j.conf", junos)],
+    "NX-1001\nNX-1002\n",
+    () => {
+      expect run_command(command) == CommandResult { stdout: printed }
+    },
+  )
+}
+
 // Checks the whole output with --near-misses, and that the run differs in nothing else without it.
 fn check_near_misses(arguments: Str, links: Str, printed: Str) {
   expect run_command("{arguments} --near-misses") == CommandResult { stdout: printed }
