@@ -66,7 +66,7 @@ test "a prompt that isn't erased changes nothing, or else gets a warning" (
   whole = search_dump(text)
   for at in 0..text.lines().size {
     var lines = text.lines().map(line => "{line}")
-    lines[at] = "{prompt.text}{" ".repeat(Int(padding) % 16)}{lines[at]}"
+    lines[at] = "{prompt.text()}{" ".repeat(Int(padding) % 16)}{lines[at]}"
     paged = search_dump(lines.join("\n"))
     expect paged.mentions == whole.mentions or paged.warnings.has(unerased_warning)
   }

@@ -59,11 +59,16 @@ type Interfaces = List<Interface> where it.size <= 5
 // What a terminal's pager leaves at the start of a line, at each page.
 data Pager { prompt: Prompt, is_highlighted: Bool, eraser: Eraser }
 
-pub table Prompt | text: Str {
-  cisco          | " --More-- "
-  nexus          | "--More--"
-  asa            | "<--- More --->"
-  huawei         | "  ---- More ----"
+pub type Prompt = cisco | nexus | asa | huawei | junos | junos_at(percent: u8) | hp
+
+pub table Prompt.text(self) -> Text {
+  :cisco             => " --More-- "
+  :nexus             => "--More--"
+  :asa               => "<--- More --->"
+  :huawei            => "  ---- More ----"
+  :junos             => "---(more)---"
+  :junos_at(percent) => "---(more {percent}%)---"
+  :hp                => "-- MORE --, next page: Space, next line: Enter, quit: Control-C"
 }
 
 table Eraser    | codes: Str {
@@ -71,11 +76,13 @@ table Eraser    | codes: Str {
   returns       | "\r          \r"
   cursor_moves  | "\u{1b}[42D      \u{1b}[42D"
   line_clearing | "\r\u{1b}[K"
+  positioning   | "\u{1b}[24;1H\u{1b}[2K\u{1b}[24;1H\u{1b}[1;24r\u{1b}[24;1H"
+  line_break    | "\n"
 }
 
 fn Pager.leftover(self) -> Text {
   (on, off) = if @is_highlighted { ("\u{1b}[7m", "\u{1b}[27m") } else { ("", "") }
-  "{on}{@prompt.text}{off}{@eraser.codes}"
+  "{on}{@prompt.text()}{off}{@eraser.codes}"
 }
 
 // In a remarked dump, each brace of the interfaces has a tag or a comment beside it.
