@@ -31,7 +31,7 @@
 - Spaces around an inventory ID are dropped, blank entries are skipped, and an ID that's listed twice is one circuit.
 - A CSV inventory may be separated by commas, semicolons, tabs or bars, whichever gives its first row the named column, and `--column` ignores case. A row with more or fewer cells than the first is refused, and so is an ID with a line break in it. Without `--column`, a first line that has one of those separators gets a warning.
 - If the inventory has no IDs and the folder no interfaces, it's the inventory that's reported. A blank file has no IDs, even with `--column`. Warnings about the folder's files come before its refusal. A run with IDs and interfaces but no links succeeds.
-- Files are UTF-8, or UTF-16 with a byte-order mark. A line that isn't valid UTF-8 is read as Latin-1, and a byte-order mark at the start of any line is dropped. A pager's `--More--`, `---- More ----` or `<--- More --->` prompt, with the codes that highlight and erase it, is ignored. One that runs on into its line with no such codes gets a warning.
+- Files are UTF-8, or UTF-16 with a byte-order mark. A line that isn't valid UTF-8 is read as Latin-1, and a byte-order mark at the start of any line is dropped.
 - A device is named by its file's path below the folder. Two files with the same hostname are two devices, and get a warning. A file whose unindented `hostname` or `sysname` lines give two different names gets one warning, and the exit code stays the same. The spaces around a name don't matter, and its case does.
 - Hidden files and folders are skipped, and so is the inventory if it's in the folder. Symbolic links and special files are skipped with a warning. A dump that can't be read fails the run, and the old table stays.
 - An output path is refused with 2 if any symbolic link on its way is in the folder of dumps, even one that's hidden or leads nowhere. One that only passes through the folder, as `c/../links.csv` does, is allowed.

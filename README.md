@@ -39,8 +39,17 @@ FILE gets exactly what's printed without the option, including any near misses. 
 
 ## Input
 - **The inventory** has an ID on each line. With `--column NAME`, it's a CSV table whose first row names the columns.
-- **The folder** has a file for each device, and may have subfolders. It can mix Cisco-style `interface NAME` blocks, including IOS XR's `formal` layout, with Junos, in braces or as `set` commands. A file gets a warning if it has no such blocks, if its braces don't match, or if it has a pager's prompt that isn't erased.
+- **The folder** has a file for each device, and may have subfolders. It can mix Cisco-style `interface NAME` blocks, including IOS XR's `formal` layout, with Junos, in braces or as `set` commands. A file gets a warning if it has no such blocks, or if its braces don't match.
 - **An ID is found** anywhere in an interface's block, in the same case, if the characters on either side of it aren't letters, digits, dashes or slashes.
+
+A dump that was captured from a terminal may have a pager's prompt at the start of some lines. These are ignored if they're erased or alone on a line, and otherwise the file gets a warning:
+- `--More--`
+- `---- More ----`
+- `<--- More --->`
+- `---(more)---`, and `---(more 45%)---` with any percentage
+- `-- MORE --, next page: Space, next line: Enter, quit: Control-C`
+
+Other prompts get no warning, though they can hide an ID or give it to the wrong interface. So turn paging off if you can.
 
 Some dumps can't be read for certain:
 - **Unindented blocks.** In a dump that indents no block, each runs up to the first `exit`, separator (`!` or `#` without words) or `interface` line. A nested section's `exit` ends it too, so IDs below that are missed. If an indented line or the dump's end comes first, the block has only its own line. If nothing separates it from the comments, banners or device-wide settings below it, their IDs count for it. In any other dump, and below a `formal` line, unindented lines count only if `exit` closes them. None of this gets a warning.

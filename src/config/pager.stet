@@ -1,20 +1,30 @@
 // A dump that was captured from a terminal has a prompt at each page, and codes that erase it. Left
 // in, it would end a block early, or join the next interface's lines to the block above.
 
-const prompts: List<Text> = ["--More--", "---- More ----", "<--- More --->"]
+const prompts: List<Text> = [
+  "--More--",
+  "---- More ----",
+  "<--- More --->",
+  "---(more)---",
+  "-- MORE --, next page: Space, next line: Enter, quit: Control-C",
+]
+
+const percentage = ascii_set("0123456789.")
 
 // A prompt that runs on into its line with no codes stays, since nothing says which of the spaces
 // after it are the line's own.
 internal fn without_prompts(text: Str) -> Text {
-  if not text.contains("More") { return text }
+  if not may_have_prompt(text) { return text }
   var cleaned = ""
   for line in text.split_inclusive('\n') { cleaned.add(without_prompt(line)) }
   cleaned
 }
 
 internal fn has_prompt(text: Str) -> Bool {
-  text.contains("More") and text.lines().any(line => after_prompt(line) is not none)
+  may_have_prompt(text) and text.lines().any(line => after_prompt(line) is not none)
 }
+
+fn may_have_prompt(text: Str) -> Bool { ["More", "(more", "MORE"].any(word => text.contains(word)) }
 
 fn without_prompt(line: Str) -> Str {
   // Codes begin a line if they highlight its prompt, or if they came after a carriage return.
@@ -29,7 +39,9 @@ fn after_prompt(line: Str) -> Str? {
     if line.trim_start().strip_prefix(prompt) is some(rest) { return rest }
   }
 
-  none
+  // Junos may say how far it has come, as in `---(more 45%)---`.
+  number = try line.trim_start().strip_prefix("---(more ")
+  number.trim_start_chars(percentage).strip_prefix("%)---")
 }
 
 // Skips escape codes, along with the spaces before each one.
