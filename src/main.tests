@@ -320,6 +320,55 @@ test "Junos's and HP's prompts are ignored if they're erased or alone on a line"
   )
 }
 
+test "a prompt that's erased with NULs, a shift-in or a cursor move hides nothing" with scenarios {
+  c = "interface Gi0/1\n shutdown\n"
+    + "<--- More --->\r\0              \r\0 description NX-1001\n!\n"
+  d = "interface Ethernet1/1\n  mtu 9216\n"
+    + "\u{1b}[7m--More--\u{1b}[m\u{f}\r\u{1b}[K  description NX-1002\n\n"
+    + "interface Ethernet1/2\n  mtu 9216\n"
+    + "\u{1b}[7m--More--\u{1b}[m\u{1b}[K  description NX-1003\n"
+  e = "interface Ethernet1/1\n  mtu 9216\n\n"
+    + "--More--\r        \u{1b}[8Dinterface Ethernet1/2\n  description NX-1004\n"
+  a = "{first_end}interface Gi0/4\n description NX-1004\n!\n"
+  printed = """
+    flagged      NX-1001: a.cfg Gi0/1, b.cfg Gi0/1, c.cfg Gi0/1
+    single       NX-1002: d.cfg Ethernet1/1
+    single       NX-1003: d.cfg Ethernet1/2
+
+    Interfaces searched                      8
+    IDs in the inventory                     4
+      linked                                 1
+      flagged (on more than two interfaces)  1
+      single (on only one)                   2
+      never found                            0
+    Interfaces with several IDs              0
+
+    """
+  dumps: List<(Str, Str)> = [
+    ("a.cfg", a),
+    ("b.cfg", first_end),
+    ("c.cfg", c),
+    ("d.cfg", d),
+    ("e.cfg", e),
+  ]
+  with_inputs(dumps, "NX-1001\nNX-1002\nNX-1003\nNX-1004\n", () => {
+    expect run_command(command) == CommandResult { stdout: printed }
+    expect read_file("links.csv") == "{header}NX-1004,a.cfg,Gi0/4,e.cfg,Ethernet1/2\n"
+  })
+}
+
+test "a prompt that's only blanked out gets a warning, even if it's highlighted" with scenarios {
+  prompt = each("--More--", "\u{1b}[7m--More--\u{1b}[m")
+  b = "interface Ethernet1/1\n  mtu 9216\n\n"
+    + "{prompt}        interface Ethernet1/2\n  description NX-1001\n"
+  with_inputs([("a.cfg", first_end), ("b.cfg", b)], "NX-1001\n", () => {
+    expect run_command(command) == CommandResult {
+      stdout: report(["single       NX-1001: a.cfg Gi0/1"], interfaces: 2, linked: 0),
+      stderr: prompt_warning("b.cfg"),
+    }
+  })
+}
+
 // Checks the whole output with --near-misses, and that the run differs in nothing else without it.
 fn check_near_misses(arguments: Str, links: Str, printed: Str) {
   expect run_command("{arguments} --near-misses") == CommandResult { stdout: printed }
