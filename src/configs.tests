@@ -72,6 +72,77 @@ test "a prompt that isn't erased changes nothing, or else gets a warning" (
   }
 }
 
+// What a pager or a terminal may send along with a prompt.
+table Stroke  | text: Str          | is_unseen: Bool | goes_back: Bool {
+  nul         | "\0"               | true            | false
+  shift_in    | "\u{f}"            | true            | false
+  plain       | "\u{1b}(B\u{1b}[m" | true            | false
+  show_cursor | "\u{1b}[?25h"      | true            | false
+  cr          | "\r"               | false           | true
+  backspaces  | "\u{8}\u{8}\u{8}"  | false           | true
+  left        | "\u{1b}[8D"        | false           | true
+  home        | "\u{1b}[24;1H"     | false           | true
+  spaces      | "        "         | false           | false
+  clear       | "\u{1b}[K"         | false           | false
+  right       | "\u{1b}[2C"        | false           | false
+  column      | "\u{1b}[3G"        | false           | false
+  stray       | "\u{1}"            | false           | false
+}
+
+type Strokes = List<Stroke> where it.size <= 5
+
+fn sent(strokes: [Stroke]) -> Text { strokes.map(stroke => stroke.text).join("") }
+
+// Returns the dump with the leftover in front of one line, for each line in turn.
+fn paged_by(leftover: Str, text: Str) -> List<Text> {
+  lines = text.split_inclusive('\n')
+  List.filled_by(lines.size, at => lines[..at].join("") + leftover + lines[at..].join(""))
+}
+
+test "whatever comes with a prompt, the dump is read as it is without it, or gets a warning" (
+  device: Device,
+  layout: Layout,
+  before: Strokes,
+  prompt: Prompt,
+  after: Strokes,
+) {
+  text = Device { ..device, pager: none }.dump(layout)
+  whole = search_dump(text)
+
+  // Once the prompt is erased, a space that no code follows is the line's own.
+  var erasing = copy after
+  if after.any(stroke => stroke.goes_back or stroke == :clear) {
+    while erasing.last() == :spaces { _ = erasing.pop() }
+  }
+
+  lead = sent(before.filter(stroke => stroke.is_unseen))
+  is_erased = not erasing.has(:stray)
+    and erasing.last_where(stroke => not stroke.is_unseen) is some(last)
+    and last.goes_back
+  for paged in paged_by("{lead}{prompt.text()}{sent(erasing)}", text) {
+    findings = search_dump(paged)
+    expect findings == whole or (not is_erased and findings.warnings.has(unerased_warning))
+  }
+}
+
+test "highlighting a prompt changes nothing" (
+  device: Device,
+  layout: Layout,
+  prompt: Prompt,
+  after: Strokes,
+) {
+  text = Device { ..device, pager: none }.dump(layout)
+  highlighted = paged_by("\u{1b}[7m{prompt.text()}\u{1b}[m{sent(after)}", text)
+  for at, plain in paged_by("{prompt.text()}{sent(after)}", text) {
+    expect search_dump(highlighted[at]) == search_dump(plain)
+  }
+}
+
+test "a prompt changes how no other line is read" (prompt: Prompt, strokes: Strokes) {
+  text = "interface e0\n a AB-1\n\u{1b}[m{sent(strokes)}interface e1\n b AB-2\n"
+  expect search_dump("{prompt.text()}\r{text}") == search_dump(text)
+}
+
 test "a banner that's cut anywhere hides no interface, or else gets one warning" {
   damaged = cisco_banner(each(Delimiter.all), "interfaces are\n interface e8\ninterface")
   later = cisco_banner(each(Delimiter.all), "Welcome")
