@@ -20,6 +20,7 @@
 14. The counts that `--report` prints are the ones in the saved report.
 15. A report is saved whole or not at all, only after its table, and never over it.
 16. No output is saved in the folder of dumps, or through a link that's in it.
+17. A dump where a known prompt begins a line is read as it would be without the prompt, or gets a warning.
 
 ## Other rules
 - Letters, digits and dashes are those of any script, such as `é` and `–`. The only slash is `/`. A combining accent doesn't join on to an ID, and nor does a Windows-1252 dash or letter such as `Š`, whose byte is a control character in Latin-1.
@@ -32,6 +33,8 @@
 - A CSV inventory may be separated by commas, semicolons, tabs or bars, whichever gives its first row the named column, and `--column` ignores case. A row with more or fewer cells than the first is refused, and so is an ID with a line break in it. Without `--column`, a first line that has one of those separators gets a warning.
 - If the inventory has no IDs and the folder no interfaces, it's the inventory that's reported. A blank file has no IDs, even with `--column`. Warnings about the folder's files come before its refusal. A run with IDs and interfaces but no links succeeds.
 - Files are UTF-8, or UTF-16 with a byte-order mark. A line that isn't valid UTF-8 is read as Latin-1, and a byte-order mark at the start of any line is dropped.
+- A known prompt is erased by a carriage return, a backspace, or an escape code that moves the cursor back or clears. Highlighting, NULs and shift codes make no difference, so a prompt with only those and spaces gets the warning. So does one whose line has another code left in its indentation. Words after a prompt, as in `--More--(45%)`, are only erased by enough backspaces.
+- If a line begins with an escape code, its leading codes and the spaces between them are dropped, whether or not the dump has a prompt.
 - A device is named by its file's path below the folder. Two files with the same hostname are two devices, and get a warning. A file whose unindented `hostname` or `sysname` lines give two different names gets one warning, and the exit code stays the same. The spaces around a name don't matter, and its case does.
 - Hidden files and folders are skipped, and so is the inventory if it's in the folder. Symbolic links and special files are skipped with a warning. A dump that can't be read fails the run, and the old table stays.
 - An output path is refused with 2 if any symbolic link on its way is in the folder of dumps, even one that's hidden or leads nowhere. One that only passes through the folder, as `c/../links.csv` does, is allowed.

@@ -49,7 +49,7 @@ A dump that was captured from a terminal may have a pager's prompt at the start 
 - `---(more)---`, and `---(more 45%)---` with any percentage
 - `-- MORE --, next page: Space, next line: Enter, quit: Control-C`
 
-Other prompts get no warning, though they can hide an ID or give it to the wrong interface. So turn paging off if you can.
+Spaces that come after the last erasing code are the line's own indentation, as they are on the screen. Other prompts get no warning, though they can hide an ID or give it to the wrong interface. So turn paging off if you can.
 
 Some dumps can't be read for certain:
 - **Unindented blocks.** In a dump that indents no block, each runs up to the first `exit`, separator (`!` or `#` without words) or `interface` line. A nested section's `exit` ends it too, so IDs below that are missed. If an indented line or the dump's end comes first, the block has only its own line. If nothing separates it from the comments, banners or device-wide settings below it, their IDs count for it. In any other dump, and below a `formal` line, unindented lines count only if `exit` closes them. None of this gets a warning.
@@ -102,7 +102,7 @@ Checked on every run:
 - Neither `--out` nor `--report` leads to the inventory, into the folder of dumps or through a symbolic link that's in it, and `--report` doesn't lead to the table's file. It's proved that these checks come before each save, and the checks themselves are only tested. One test draws links inside and outside the folder. A link that's changed between the check and the save isn't noticed.
 
 Only tested:
-- The rest of splitting a dump into blocks: Junos, banners, pager prompts, which lines are `interface` lines, where each block ends, what it's named, and joining the blocks that share a name. So it's only tested that a port that's declared on several lines is one interface, and can't be linked to itself. Mixes of Cisco-style lines are compared with a plain model. Drawn networks are written out in each layout, with comments, banners, annotations and pager prompts, and the whole output is compared with what was put in them. These dumps and the hand-written ones aren't exports from real devices.
+- The rest of splitting a dump into blocks: Junos, banners, pager prompts, which lines are `interface` lines, where each block ends, what it's named, and joining the blocks that share a name. So it's only tested that a port that's declared on several lines is one interface, and can't be linked to itself. Mixes of Cisco-style lines are compared with a plain model. Drawn networks are written out in each layout, with comments, banners, annotations and pager prompts, and the whole output is compared with what was put in them. Each known prompt is also put before each line with drawn codes around it, and has to change nothing or get its warning. These dumps and the hand-written ones aren't exports from real devices.
 - That the search reports every occurrence of every ID, and how neighbors outside ASCII are treated. Both are compared with a plain search on generated text.
 - That no near miss is overlooked, which stretches don't count, how much is quoted, and which IDs would have two ends. These are compared with plain models, on generated text and on drawn networks in each layout.
 - That `--near-misses` leaves the blocks, the warnings, the exit code and the lining up of the counts as they are. Drawn networks are run with it and without.

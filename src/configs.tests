@@ -72,6 +72,14 @@ test "a prompt that isn't erased changes nothing, or else gets a warning" (
   }
 }
 
+test "backspaces erase the words after a prompt, but only if there are enough" {
+  erase = "\u{8}".repeat(18)
+  whole = search_dump("interface e0\n description AB-1")
+  expect search_dump("interface e0\n--More-- or (q)uit{erase} description AB-1") == whole
+  expect search_dump("interface e0\n--More-- description AB-1 x\u{8}").warnings
+    == [unerased_warning]
+}
+
 // What a pager or a terminal may send along with a prompt.
 table Stroke  | text: Str          | is_unseen: Bool | goes_back: Bool {
   nul         | "\0"               | true            | false

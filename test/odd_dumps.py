@@ -30,9 +30,10 @@ check("interfaces { e0 {" + "a;" * 200_000 + " " * 400_000)
 LINES = ["", " a", "a", "! a", "!", "exit", "interface e1", "set interfaces e1 a", "interfaces {",
          "a {", "}", "/* a */", "/* **", "*/ /*", "a; /* **", "banner motd a", "banner motd ^C a",
          "banner motd\na", "banner motd\nEOF a", 'message "\\"', " --More-- a", "interface e1 a",
-         "interface e1\na", "banner motd ^C\ninterface e1", "hostname a", " description nx 1001"]
+         "interface e1\na", "banner motd ^C\ninterface e1", "hostname a", " description nx 1001",
+         "--More--", "---(more 1", "\x1b[K", "\0"]
 PIECES = ["a;", "{", "}", "/**/", "/* ", '"', '\\"', "# ", "motd ", "\x1b[K ", "\b",
-          " description nx 1001;"]
+          " description nx 1001;", "\0", "\r ", "\x1b[1", "--More--\x1b[K", "--More--a\b"]
 for above in ["", "interface e0\n", "interfaces {\n e0 {\n"]:
     for line in LINES:
         check(above + f"{line}\n" * 200_000)

@@ -22,7 +22,7 @@ pub data Dump {
 }
 
 pub fn parse(text: Str, with_descriptions: Bool = false) -> Dump {
-  cleaned = pager.without_prompts(text)
+  (cleaned, has_unerased_prompt) = pager.without_prompts(text)
   (lines, banners) = split(cleaned)
   var gathered = Gathered { with_descriptions }
   indented.each_interface_line(lines, (name, line) => gathered.add(name, line, line.size))
@@ -34,7 +34,7 @@ pub fn parse(text: Str, with_descriptions: Bool = false) -> Dump {
     hostname: hostname_in(lines),
     has_several_hostnames: Set.of(lines.filter_map(unindented_hostname)).size > 1,
     has_unmatched_braces: not braces_match,
-    has_unerased_prompt: pager.has_prompt(cleaned),
+    has_unerased_prompt,
     has_interface_in_banner: banners.any(banner => banner.lines().any(indented.is_declaration)),
   }
 }

@@ -1,6 +1,8 @@
 // A dump that was captured from a terminal has a prompt at each page, and codes that erase it. Left
 // in, it would end a block early, or join the next interface's lines to the block above.
 
+import ./terminal { after_stroke }
+
 const prompts: List<Text> = [
   "--More--",
   "---- More ----",
@@ -11,50 +13,97 @@ const prompts: List<Text> = [
 
 const percentage = ascii_set("0123456789.")
 
-// A prompt that runs on into its line with no codes stays, since nothing says which of the spaces
-// after it are the line's own.
-internal fn without_prompts(text: Str) -> Text {
-  if not may_have_prompt(text) { return text }
-  var cleaned = ""
-  for line in text.split_inclusive('\n') { cleaned.add(without_prompt(line)) }
-  cleaned
+// Also returns whether a prompt wasn't erased for certain. One that runs on into its line stays,
+// since nothing says which of the spaces after it are the line's own.
+internal fn without_prompts(text: Str) -> (Text, Bool) {
+  if not ["More", "(more", "MORE", "\u{1b}"].any(mark => text.contains(mark)) {
+    return (text, false)
+  }
+
+  var cleaned = "", has_unerased = false, follows_prompt = false, rest = text
+  while not rest.is_empty() {
+    erasing = after_prompt(rest)
+    if erasing is some(codes) and (after_eraser(codes) else after_backspacing(codes)) is some(own) {
+      rest = own
+      follows_prompt = true
+      continue
+    }
+
+    line = rest[..rest.find_or_end('\n')]
+    if erasing is some(codes) {
+      prompt_end = rest.size - codes.size
+      cleaned.add(without_leading_codes(line[..prompt_end]))
+      cleaned.add(without_leading_codes(line[prompt_end..]))
+    } else {
+      cleaned.add(if line.starts_with("\u{1b}") { after_codes(line) } else { line })
+    }
+
+    // A code that's left over may have stood for indentation, or have taken some away.
+    if erasing is not none or (follows_prompt and terminal.begins_with_code(line.trim_start())) {
+      has_unerased = true
+    }
+
+    if line.size < rest.size { cleaned.push('\n') }
+    rest = rest[line.size..].trim_prefix("\n")
+    follows_prompt = false
+  }
+
+  (cleaned, has_unerased)
 }
 
-internal fn has_prompt(text: Str) -> Bool {
-  may_have_prompt(text) and text.lines().any(line => after_prompt(line) is not none)
-}
-
-fn may_have_prompt(text: Str) -> Bool { ["More", "(more", "MORE"].any(word => text.contains(word)) }
-
-fn without_prompt(line: Str) -> Str {
-  // Codes begin a line if they highlight its prompt, or if they came after a carriage return.
-  shown = if line.starts_with("\u{1b}") { after_codes(line) } else { line }
-  erasing = after_prompt(shown) else return shown
-  rest = after_codes(erasing.cut_last('\u{8}').1 else erasing)
-  if rest.is_blank() { "" } else if rest.size < erasing.size { rest } else { shown }
-}
-
-fn after_prompt(line: Str) -> Str? {
+// If the text's first line begins with a prompt, leaving spaces and codes aside, returns the rest.
+fn after_prompt(text: Str) -> Str? {
+  var shown = text
+  while not shown.starts_with("\n") and after_stroke(shown) is some((_, after)) { shown = after }
   for prompt in prompts {
-    if line.trim_start().strip_prefix(prompt) is some(rest) { return rest }
+    if shown.strip_prefix(prompt) is some(rest) { return rest }
   }
 
   // Junos may say how far it has come, as in `---(more 45%)---`.
-  number = try line.trim_start().strip_prefix("---(more ")
-  number.trim_start_chars(percentage).strip_prefix("%)---")
+  (try shown.strip_prefix("---(more ")).trim_start_chars(percentage).strip_prefix("%)---")
 }
 
-// Skips escape codes, along with the spaces before each one.
-fn after_codes(text: Str) -> Str {
-  var rest = text
-  while after_code(rest.trim_start_chars(" ")) is some(after) { rest = after }
+// If the spaces and codes that begin the text erase a prompt, returns the text after them. A line
+// begins where the cursor last went back. If it never did, a carriage return may have been stripped
+// from before the last code that clears.
+fn after_eraser(text: Str) -> Str? {
+  var rest = text, after_return: Str? = none, after_clearing: Str? = none
+  while after_stroke(rest) is some((effect, after)) {
+    rest = after
+    if effect is :goes_back { after_return = rest }
+    if effect is :clears { after_clearing = rest }
+  }
+
+  if rest.is_empty() { return rest }
+  rest = try (after_return else after_clearing)
+  while after_stroke(rest) is some((:clears | :nothing, after)) { rest = after }
   rest
 }
 
-const code_arguments = ascii_set("0123456789;")
+const backspace_or_line_end = ascii_set("\u{8}\n")
 
-// An escape code is ESC [, any numbers, and a letter, as in ESC [ 42 D.
-fn after_code(text: Str) -> Str? {
-  command = (try text.strip_prefix("\u{1b}[")).trim_start_chars(code_arguments)
-  if (try command.get(0)).is_letter() { command[1..] } else { none }
+// Backspaces can also erase words that follow the prompt, as in `--More-- or (q)uit`.
+fn after_backspacing(text: Str) -> Str? {
+  words_size = try text.find_in(backspace_or_line_end)
+  if text[words_size] == '\n' { return none }
+  rest = try after_eraser(text[words_size..])
+  if text[..text.size - rest.size].count("\u{8}") >= words_size { rest } else { none }
+}
+
+// Skips codes, along with the spaces before each one.
+fn after_codes(line: Str) -> Str {
+  var rest = line
+  while after_stroke(rest.trim_start()) is some((_, after)) { rest = after }
+  rest
+}
+
+// Drops the codes that come before the first word, and keeps the spaces among them.
+fn without_leading_codes(line: Str) -> Text {
+  var spaces = "", rest = line
+  while after_stroke(rest) is some((effect, after)) {
+    if effect is :space { spaces.push(rest[0]) }
+    rest = after
+  }
+
+  spaces + rest
 }
