@@ -911,6 +911,34 @@ test "an inventory with no IDs is refused, and the last table stays" with scenar
   })
 }
 
+test "a placeholder in the inventory makes no link, and is in no count" with scenarios {
+  a = "interface Gi0/1\n description Telia - NX-1001\n!\n"
+    + "interface Gi0/2\n description spare - do not use\n!\n"
+  b = "interface Gi0/1\n description NX-1001 — core\n!\n"
+    + "interface Gi0/7\n description printer - floor 2 ?\n!\n"
+  csv = "Site,CID\nOslo,NX-1001\nBodo,-\nAlta, ? \nMoss,—\nHamar,- -\nMolde,N/A\nVoss,Ø\n"
+  (ids, option) = each((csv, "--column CID"), ("NX-1001\n-\n ? \n—\n- -\nN/A\nØ\n", ""))
+  with_inputs([("a.cfg", a), ("b.cfg", b)], ids, () => {
+    problem_lines = ["never found  N/A", "never found  Ø"]
+    expect run_command("{command} {option}")
+      == CommandResult { stdout: report(problem_lines, interfaces: 4, linked: 1) }
+    expect read_file("links.csv") == "{header}NX-1001,a.cfg,Gi0/1,b.cfg,Gi0/1\n"
+  })
+}
+
+test "an inventory of only placeholders has no IDs" with scenarios {
+  (ids, option) = each(
+    ("-\n?\n\0\0\0\0", ""),
+    ("-\n?\n\0\0\0\0", "--column CID"),
+    ("Site,CID\nOslo,-\n", "--column CID"),
+  )
+  with_inputs([("a.cfg", first_end)], ids, () => {
+    write_file("links.csv", last_table)
+    expect run_command("{command} {option}") == refusal(2, "ids has no IDs")
+    expect read_file("links.csv") == last_table
+  })
+}
+
 test "a folder with no interfaces is refused after its warnings" with scenarios {
   with_inputs([("a.cfg", ""), ("b.cfg", "% Authorization failed.\n")], "K-1\n", () => {
     write_file("links.csv", last_table)
