@@ -66,3 +66,28 @@ test "a drawn table gives its column's IDs, whatever its cells and its other hea
   expect from_table("id\n{rows.map(((_, id)) => written(id, ",")).join("\n")}", "id").keys()
     == expected
 }
+
+table Entry  | text: Str | is_id: Bool {
+  plain      | "A-1"     | true
+  unknown    | "N/A"     | true
+  pending    | "TBD"     | true
+  chinese    | "线"      | true
+  arabic     | "-٣-"     | true
+  dash       | "-"       | false
+  long_dash  | " — "     | false
+  separators | ",;|"     | false
+  nuls       | "\0\0"    | false
+  wrapped    | "?\n?"    | false
+}
+
+test "an entry with no letter or digit is read as a blank one is" (entries: List<Entry>) {
+  texts = entries.map(entry => "{entry.text}")
+  blanked = entries.map(entry => if entry.is_id { "{entry.text}" } else { "" })
+  ids = Set.of(blanked.filter(text => text != "")).keys()
+  expect from_list(texts.join("\n")).keys() == ids
+  expect from_table("site,id\n{texts.map(text => "a,\"{text}\"\n").join("")}", "id").keys() == ids
+  for last in ["", "site,id"] {
+    expect looks_like_table((texts + [last]).join("\n"))
+      == looks_like_table((blanked + [last]).join("\n"))
+  }
+}

@@ -6,6 +6,7 @@ import cli
 import file_details
 import io
 import system
+import unicode
 import matching/circuits { Circuit }
 import matching/near_misses
 import matching/search { Finder }
@@ -50,6 +51,13 @@ fn read_inventory(options: Options) -> Set<Text> {
         } else {
           identical(result, inventory.from_list(encoding.decode(bytes)))
         }
+    }
+  }
+
+  // Only these IDs are linked or reported, and mere punctuation would be found by chance.
+  claim if succeeds {
+    every id in result {
+      id.chars.any(c => unicode.is_letter(c) or unicode.is_digit(c))
     }
   }
 
