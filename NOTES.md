@@ -21,6 +21,7 @@
 15. A report is saved whole or not at all, only after its table, and never over it.
 16. No output is saved in the folder of dumps, or through a link that's in it.
 17. A dump where a known prompt begins a line is read as it would be without the prompt, or gets a warning.
+18. Every ID that's linked or reported has a letter or a digit.
 
 ## Other rules
 - Letters, digits and dashes are those of any script, such as `é` and `–`. The only slash is `/`. A combining accent doesn't join on to an ID, and nor does a Windows-1252 dash or letter such as `Š`, whose byte is a control character in Latin-1.
@@ -29,9 +30,9 @@
 - Case matters, so `ab-1` isn't `AB-1`.
 - A subinterface is an interface of its own, and a link's ends can be on one device. So a port and its subinterface that both carry an ID are linked, if no other interface has it.
 - An ID in a comment counts inside a block, and not between blocks. In Junos, a `/* … */` on a line of its own belongs to the port or unit below it.
-- Spaces around an inventory ID are dropped, blank entries are skipped, and an ID that's listed twice is one circuit.
-- A CSV inventory may be separated by commas, semicolons, tabs or bars, whichever gives its first row the named column, and `--column` ignores case. A row with more or fewer cells than the first is refused, and so is an ID with a line break in it. Without `--column`, a first line that has one of those separators gets a warning.
-- If the inventory has no IDs and the folder no interfaces, it's the inventory that's reported. A blank file has no IDs, even with `--column`. Warnings about the folder's files come before its refusal. A run with IDs and interfaces but no links succeeds.
+- Spaces around an inventory ID are dropped, and an ID that's listed twice is one circuit.
+- A CSV inventory may be separated by commas, semicolons, tabs or bars, whichever gives its first row the named column, and `--column` ignores case. A row with more or fewer cells than the first is refused, and so is an ID with a line break in it. Without `--column`, there's a warning if the first ID has one of those separators.
+- If the inventory has no IDs and the folder no interfaces, it's the inventory that's reported. A file with no letter or digit has no IDs, even with `--column`. Warnings about the folder's files come before its refusal. A run with IDs and interfaces but no links succeeds.
 - Files are UTF-8, or UTF-16 with a byte-order mark. A line that isn't valid UTF-8 is read as Latin-1, and a byte-order mark at the start of any line is dropped.
 - A known prompt is erased by a carriage return, a backspace, or an escape code that moves the cursor back or clears. Highlighting, NULs and shift codes make no difference, so a prompt with only those and spaces gets the warning. So does one whose line has another code left in its indentation. Words after a prompt, as in `--More--(45%)`, are only erased by enough backspaces.
 - If a line begins with an escape code, its leading codes and the spaces between them are dropped, whether or not the dump has a prompt.

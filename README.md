@@ -38,7 +38,7 @@ FILE gets exactly what's printed without the option, including any near misses. 
 - Like the table, FILE can't be the inventory, be in the folder of dumps, or go by way of a symbolic link that's in it. Nor can it be the table's file. That's refused with 2, and nothing is saved.
 
 ## Input
-- **The inventory** has an ID on each line. With `--column NAME`, it's a CSV table whose first row names the columns.
+- **The inventory** has an ID on each line. With `--column NAME`, it's a CSV table whose first row names the columns. An entry with no letter or digit of any script, such as `-` or `?`, is skipped as a blank one is. `N/A` and `TBD` are still IDs, and are searched for.
 - **The folder** has a file for each device, and may have subfolders. It can mix Cisco-style `interface NAME` blocks, including IOS XR's `formal` layout, with Junos, in braces or as `set` commands. A file gets a warning if it has no such blocks, or if its braces don't match.
 - **An ID is found** anywhere in an interface's block, in the same case, if the characters on either side of it aren't letters, digits, dashes or slashes.
 
@@ -83,7 +83,7 @@ Its limits:
 The proofs cover the way from interface blocks to the table and the report. Splitting a dump into those blocks is almost all only tested, and for Junos entirely so. If a dump is misread, a link can be wrong though every rule below holds. It's also only tested that a run accepts good input and finishes.
 
 Proved:
-- **The inventory.** A plain list's IDs are just its lines that aren't blank, without the spaces around them.
+- **The inventory.** Every ID has a letter or a digit, whether it comes from a list or a table. A plain list's IDs are just its lines that have one, without the spaces around them.
 - **Cisco-style blocks.** Each line that's taken for an `interface` line begins a block, and no line is in two blocks.
 - **No false matches.** An ID that's found in a block is in the inventory, and is somewhere in that block with no ASCII letter, digit, dash or slash next to it.
 - **No missed matches.** An ID is found if on each side it has the block's edge, or an ASCII character that isn't a letter, digit, dash or slash. The one exception is a prefix: inside such a mention of `AB-1.2`, the ID `AB-1` never counts. Both rules suppose that the search library reports every occurrence, which is only tested.

@@ -19,29 +19,44 @@ pub Problem is Shown {
   }
 }
 
-// Reads an ID from each line that isn't blank.
+// An entry that's blank, or a placeholder such as `-`, isn't an ID.
+fn has_letter_or_digit(text: Str) -> Bool {
+  text.chars.any(c => unicode.is_letter(c) or unicode.is_digit(c))
+}
+
+// Reads an ID from each line that has a letter or a digit.
 pub fn from_list(text: Str) -> Set<Text> {
-  claim every line in text.lines() { unicode.trim(line) == "" or result.has(unicode.trim(line)) }
+  claim every line in text.lines() {
+    if has_letter_or_digit(unicode.trim(line)) { result.has(unicode.trim(line)) }
+  }
+
   claim every id in result {
-    id != "" and any line in text.lines() { unicode.trim(line) == id }
+    has_letter_or_digit(id) and any line in text.lines() { unicode.trim(line) == id }
   }
 
   var ids = Set<Text>()
-  for line in text.lines() { add_id(edit ids, line) }
+  for line in text.lines() {
+    if id_in(line) is some(id) { ids.add(id) }
+  }
+
   ids
 }
 
 pub fn looks_like_table(text: Str) -> Bool {
-  (first_line, _) = text.trim().cut('\n')
+  first_line = text.split('\n').first_where(line => has_letter_or_digit(line)) else return false
   first_line.trim().bytes.any(byte => byte is ',' | ';' | '\t' | '|')
 }
 
 // Reads the IDs in one column of a CSV table, whose first row names the columns.
 pub fn from_table(text: Str, column_name: Str) -> Set<Text> {
+  claim if succeeds {
+    every id in result { has_letter_or_digit(id) }
+  }
+
   var reader = csv.reader(text, separator_of(text, column_name))
 
-  // A blank file has no IDs, and it would mislead to blame the column's name.
-  if unicode.trim(text).is_empty() or not reader.next() { return Set() }
+  // A file of blanks or placeholders has no IDs, and it would mislead to blame the column's name.
+  if not has_letter_or_digit(text) or not reader.next() { return Set() }
   width = reader.row.size
   column = find_column(reader.row, column_name)
 
@@ -49,9 +64,9 @@ pub fn from_table(text: Str, column_name: Str) -> Set<Text> {
   while reader.next() {
     // A row that's been split wrongly could have something else in the ID's place.
     if reader.row.size != width { fail Problem.wrong_cell_count(reader.line) }
-    cell = reader.row[column]
-    if unicode.trim(cell).has('\n') { fail Problem.line_break_in_id(reader.line) }
-    add_id(edit ids, cell)
+    id = id_in(reader.row[column]) else continue
+    if id.has('\n') { fail Problem.line_break_in_id(reader.line) }
+    ids.add(id)
   }
 
   ids
@@ -85,7 +100,7 @@ fn find_column(header: [Text], name: Str) -> Int {
   is_wanted.find(true) else fail Problem.no_such_column(name)
 }
 
-fn add_id(edit ids: Set<Text>, entry: Str) {
+fn id_in(entry: Str) -> Str? {
   id = unicode.trim(entry)
-  if not id.is_empty() { ids.add(id) }
+  if has_letter_or_digit(id) { id } else { none }
 }

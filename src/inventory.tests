@@ -54,8 +54,8 @@ test "a drawn table gives its column's IDs, whatever its cells and its other hea
   is_wrapped: Bool,
   rows: List<(Cell, Cell)>,
 ) {
-  expected =
-    Set.of<Text>(rows.map(((_, id)) => "{spelled(id).trim()}").filter(id => id != "")).keys()
+  listed = rows.map(((_, id)) => id).filter(id => id.has(:letter) or id.has(:digit))
+  expected = Set.of<Text>(listed.map(id => "{spelled(id).trim()}")).keys()
   for separator in [",", ";", "\t", "|"] {
     lines =
       rows.map(((site, id)) => "{written(site, separator)}{separator}{written(id, separator)}\n")
