@@ -862,6 +862,14 @@ test "the inventory can be a column of a table" with scenarios {
   })
 }
 
+test "a tab beside a heading doesn't get a table refused" with scenarios {
+  ids = "Site,\tCID\nOslo,NX-1001\nBergen,NX-1002\n"
+  with_inputs([("a.cfg", first_end), ("b.cfg", first_end)], ids, () => {
+    expect run_command("{command} --column CID")
+      == CommandResult { stdout: report(["never found  NX-1002"], interfaces: 2, linked: 1) }
+  })
+}
+
 test "files that may make the results wrong get a warning" with scenarios {
   with_tool(() => {
     write_file("ids", "Oslo,AB-2\nAB-1\n")
