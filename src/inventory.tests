@@ -91,3 +91,30 @@ test "an entry with no letter or digit is read as a blank one is" (entries: List
       == looks_like_table((blanked + [last]).join("\n"))
   }
 }
+
+table Padding | text: Str {
+  bare        | ""
+  space       | " "
+  tab         | "\t"
+}
+
+// A tab in the first row may give it the column too, but it doesn't split the other rows.
+test "a table whose rows all fit is read, whatever space is around its headings" (
+  paddings: [Padding; 4],
+  is_first: Bool,
+  rows: List<(Cell, Cell)>,
+) {
+  for separator in [",", ";", "|"] {
+    site = "{paddings[0].text}site{paddings[1].text}"
+    id = "{paddings[2].text}id{paddings[3].text}"
+    (padded, bare) = if is_first {
+      ([id, site], ["id", "site"])
+    } else {
+      ([site, id], ["site", "id"])
+    }
+
+    body = rows.map(((a, b)) => "{written(a, separator)}{separator}{written(b, separator)}\n")
+    expect from_table("{padded.join(separator)}\n{body.join("")}", "id").keys()
+      == from_table("{bare.join(separator)}\n{body.join("")}", "id").keys()
+  }
+}
