@@ -2,6 +2,7 @@
 
 ## Open questions
 - If `c/z.cfg` is a link to `../store/z.cfg`, should `-o store/z.cfg` be refused too? It goes by way of no link in the folder, and no run reads that file, so it's allowed and replaces it.
+- Should a table be refused if the only separator that fits every row splits none of them? With `CID<tab>` as the first row, a tab-separated table that has one bad row is now read as a single column, so its IDs are whole lines and are never found. That follows the ticket, and lets a list with a stray tab after its heading be read.
 
 ## Rules that must always hold
 1. An ID is found only where the characters on either side of it aren't letters, digits, dashes or slashes.
@@ -31,7 +32,7 @@
 - A subinterface is an interface of its own, and a link's ends can be on one device. So a port and its subinterface that both carry an ID are linked, if no other interface has it.
 - An ID in a comment counts inside a block, and not between blocks. In Junos, a `/* … */` on a line of its own belongs to the port or unit below it.
 - Spaces around an inventory ID are dropped, and an ID that's listed twice is one circuit.
-- A CSV inventory may be separated by commas, semicolons, tabs or bars, whichever gives its first row the named column, and `--column` ignores case. A row with more or fewer cells than the first is refused, and so is an ID with a line break in it. Without `--column`, there's a warning if the first ID has one of those separators.
+- A CSV inventory may be separated by commas, semicolons, tabs or bars, whichever gives its first row the named column, and `--column` ignores case. If several do, it's one that gives every row as many cells as the first, and a tab wins a tie. A table with one heading is read by commas. A row with more or fewer cells than the first is refused, and so is an ID with a line break in it. Without `--column`, there's a warning if the first ID has one of those separators.
 - If the inventory has no IDs and the folder no interfaces, it's the inventory that's reported. A file with no letter or digit has no IDs, even with `--column`. Warnings about the folder's files come before its refusal. A run with IDs and interfaces but no links succeeds.
 - Files are UTF-8, or UTF-16 with a byte-order mark. A line that isn't valid UTF-8 is read as Latin-1, and a byte-order mark at the start of any line is dropped.
 - A known prompt is erased by a carriage return, a backspace, or an escape code that moves the cursor back or clears. Highlighting, NULs and shift codes make no difference, so a prompt with only those and spaces gets the warning. So does one whose line has another code left in its indentation. Words after a prompt, as in `--More--(45%)`, are only erased by enough backspaces.

@@ -73,21 +73,30 @@ pub fn from_table(text: Str, column_name: Str) -> Set<Text> {
 }
 
 // The guess can be misled by what's in the cells, so it only stands if it gives the wanted column.
+// If several separators do, it's the first that splits every row alike.
 fn separator_of(text: Str, column_name: Str) -> csv.Separator {
   guess = csv.guess_separator(text)
 
   // A tab comes first, since with another separator it would pass for space around a heading.
   candidates: List<csv.Separator> = ['\t', guess, ',', ';', '|']
-  for separator in candidates {
-    var reader = csv.reader(text, separator)
-    has_header = reader.next() catch _ { continue }
+  naming = Set.of(candidates).keys().filter(separator => has_column(text, separator, column_name))
+  if naming is [only] { return only }
+  naming.first_where(separator => has_even_rows(text, separator)) else naming.first() else guess
+}
 
-    // A heading that's alone shows no separator, so a guess could only have come from the IDs.
-    if not has_header or (reader.row.size == 1 and separator != ',') { continue }
-    if reader.row.any(cell => is_named(cell, column_name)) { return separator }
-  }
+fn has_column(text: Str, separator: csv.Separator, name: Str) -> Bool {
+  var reader = csv.reader(text, separator)
+  has_header = reader.next() catch _ { return false }
 
-  guess
+  // A heading that's alone shows no separator, so a guess could only have come from the IDs.
+  if not has_header or (reader.row.size == 1 and separator != ',') { return false }
+  reader.row.any(cell => is_named(cell, name))
+}
+
+fn has_even_rows(text: Str, separator: csv.Separator) -> Bool {
+  var reader = csv.reader(text, separator), widths = Set<Int>()
+  while (reader.next() catch _ { return false }) { widths.add(reader.row.size) }
+  widths.size == 1
 }
 
 fn is_named(heading: Str, name: Str) -> Bool {

@@ -29,6 +29,15 @@ test "a tab after a heading that ends in another separator isn't just space" {
   expect from_table(each(";;\tid\n;\tA", "Town,\tid\nOslo,NO\tA"), "id").keys() == ["A"]
 }
 
+test "of the separators that give the column, a tab wins a tie, and one has to fit every row" {
+  expect from_table("site,\tid\na,b\tA", "id").keys() == ["A"]
+  expect from_table("site,\tid\na,b\tA\nc,B", "id").keys() == ["b\tA", "B"]
+  expect from_table("site,\tid\n\"a\",A", "id").keys() == ["A"]
+  expect from_table("site,\tid\na\tA\nb,B", "id") fails Problem.wrong_cell_count(3)
+}
+
+expect from_table("id\nA,Oslo\nB", "id") fails Problem.wrong_cell_count(2)
+
 table Symbol | text: Str {
   letter     | "a"
   digit      | "1"
