@@ -80,6 +80,12 @@ test "backspaces erase the words after a prompt, but only if there are enough" {
     == [unerased_warning]
 }
 
+test "highlighting needs no backspaces of its own" {
+  (on, off, erase) = ("\u{1b}[7m", "\u{1b}[m", "\u{8}".repeat(3))
+  leftover = each("--More--{off}\u{1}", "--More--(5){off}")
+  expect search_dump("{on}{leftover}{erase}interface e0") == search_dump("interface e0")
+}
+
 // What a pager or a terminal may send along with a prompt.
 table Stroke  | text: Str          | is_unseen: Bool | goes_back: Bool {
   nul         | "\0"               | true            | false

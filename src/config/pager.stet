@@ -1,7 +1,7 @@
 // A dump that was captured from a terminal has a prompt at each page, and codes that erase it. Left
 // in, it would end a block early, or join the next interface's lines to the block above.
 
-import ./terminal { after_stroke }
+import ./terminal { after_stroke, without_codes }
 
 const prompts: List<Text> = [
   "--More--",
@@ -30,10 +30,8 @@ internal fn without_prompts(text: Str) -> (Text, Bool) {
     }
 
     line = rest[..rest.find_or_end('\n')]
-    if erasing is some(codes) {
-      prompt_end = rest.size - codes.size
-      cleaned.add(without_leading_codes(line[..prompt_end]))
-      cleaned.add(without_leading_codes(line[prompt_end..]))
+    if erasing is not none {
+      cleaned.add(without_codes(line))
     } else {
       cleaned.add(if line.starts_with("\u{1b}") { after_codes(line) } else { line })
     }
@@ -84,10 +82,11 @@ const backspace_or_line_end = ascii_set("\u{8}\n")
 
 // Backspaces can also erase words that follow the prompt, as in `--More-- or (q)uit`.
 fn after_backspacing(text: Str) -> Str? {
-  words_size = try text.find_in(backspace_or_line_end)
-  if text[words_size] == '\n' { return none }
-  rest = try after_eraser(text[words_size..])
-  if text[..text.size - rest.size].count("\u{8}") >= words_size { rest } else { none }
+  words_end = try text.find_in(backspace_or_line_end)
+  if text[words_end] == '\n' { return none }
+  rest = try after_eraser(text[words_end..])
+  backspaces = text[..text.size - rest.size].count("\u{8}")
+  if backspaces >= without_codes(text[..words_end]).size { rest } else { none }
 }
 
 // Skips codes, along with the spaces before each one.
@@ -95,15 +94,4 @@ fn after_codes(line: Str) -> Str {
   var rest = line
   while after_stroke(rest.trim_start()) is some((_, after)) { rest = after }
   rest
-}
-
-// Drops the codes that come before the first word, and keeps the spaces among them.
-fn without_leading_codes(line: Str) -> Text {
-  var spaces = "", rest = line
-  while after_stroke(rest) is some((effect, after)) {
-    if effect is :space { spaces.push(rest[0]) }
-    rest = after
-  }
-
-  spaces + rest
 }

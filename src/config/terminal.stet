@@ -45,6 +45,22 @@ fn going_to(column: Str) -> Effect {
   if column.trim_start_chars("0") is "" | "1" { :goes_back } else { :moves_on }
 }
 
+// Drops each stroke that's known, apart from spaces.
+internal fn without_codes(line: Str) -> Text {
+  var shown = "", rest = line
+  while not rest.is_empty() {
+    if after_stroke(rest) is some((effect, after)) and effect is not :space {
+      rest = after
+    } else {
+      first = rest.first_chars(1)
+      shown.add(first)
+      rest = rest[first.size..]
+    }
+  }
+
+  shown
+}
+
 // Whether the text begins with any control character, known or not. Control-C isn't a code, as
 // Cisco closes a banner with it.
 internal fn begins_with_code(text: Str) -> Bool {
