@@ -27,7 +27,9 @@ fn has_letter_or_digit(text: Str) -> Bool {
 // Reads an ID from each line that has a letter or a digit.
 pub fn from_list(text: Str) -> Set<Text> {
   claim every line in text.lines() {
-    if has_letter_or_digit(unicode.trim(line)) { result.has(unicode.trim(line)) }
+    if unicode.trim(line).chars.any(c => unicode.is_letter(c) or unicode.is_digit(c)) {
+      result.has(unicode.trim(line))
+    }
   }
 
   claim every id in result {
