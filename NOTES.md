@@ -1,9 +1,5 @@
 # Notes
 
-## Open questions
-- If `c/z.cfg` is a link to `../store/z.cfg`, should `-o store/z.cfg` be refused too? It goes by way of no link in the folder, and no run reads that file, so it's allowed and replaces it.
-- Should a table be refused if the only separator that fits every row splits none of them? With `CID<tab>` as the first row, a tab-separated table that has one bad row is now read as a single column, so its IDs are whole lines and are never found. That follows the ticket, and lets a list with a stray tab after its heading be read.
-
 ## Rules that must always hold
 1. An ID is found only where the characters on either side of it aren't letters, digits, dashes or slashes.
 2. An ID never matches inside a longer ID of which it is a prefix, and a mere prefix of an ID never counts as that ID.
@@ -11,8 +7,8 @@
 4. Every link joins exactly two distinct interfaces, and both mention its ID.
 5. An ID seen on more than two interfaces is flagged, and appears in no link.
 6. Every ID in the inventory is reported exactly once: as linked, as single, as flagged or as never found.
-7. A run never changes the dumps or the inventory.
-8. No interface is linked to itself, however many lines declare it.
+7. A run never changes the dumps that it reads, or the inventory.
+8. No interface is linked to itself, however many lines declare it by the same name.
 9. No line of a dump is credited to two Cisco-style interfaces.
 10. A refused run leaves the last table and the last report as they were.
 11. `--near-misses` only adds its own lines and counts. The table, the rest of the report, the warnings and the exit code are the same without it.
@@ -32,12 +28,12 @@
 - A subinterface is an interface of its own, and a link's ends can be on one device. So a port and its subinterface that both carry an ID are linked, if no other interface has it.
 - An ID in a comment counts inside a block, and not between blocks. In Junos, a `/* … */` on a line of its own belongs to the port or unit below it.
 - Spaces around an inventory ID are dropped, and an ID that's listed twice is one circuit.
-- A CSV inventory may be separated by commas, semicolons, tabs or bars, whichever gives its first row the named column, and `--column` ignores case. If several do, it's one that gives every row as many cells as the first, and a tab wins a tie. A table with one heading is read by commas. A row with more or fewer cells than the first is refused, and so is an ID with a line break in it. Without `--column`, there's a warning if the first ID has one of those separators.
+- A CSV inventory may be separated by commas, semicolons, tabs or bars, whichever gives its first row the named column, and `--column` ignores case. If several do, it's one that gives every row as many cells as the first, and a tab wins a tie. A table with one heading is read by commas, even if a tab follows that heading in a tab-separated table with a bad row. A row with more or fewer cells than the first is refused, and so is an ID with a line break in it. Without `--column`, there's a warning if the first ID has one of those separators.
 - If the inventory has no IDs and the folder no interfaces, it's the inventory that's reported. A file with no letter or digit has no IDs, even with `--column`. Warnings about the folder's files come before its refusal. A run with IDs and interfaces but no links succeeds.
-- Files are UTF-8, or UTF-16 with a byte-order mark. A line that isn't valid UTF-8 is read as Latin-1, and a byte-order mark at the start of any line is dropped.
+- A file that begins with UTF-16's byte-order mark is read as that throughout, and any other as UTF-8. A line that isn't valid UTF-8 is read as Latin-1, and a byte-order mark at the start of any line is dropped.
 - A known prompt is erased by a carriage return, a backspace, or an escape code that moves the cursor back or clears. Highlighting, NULs and shift codes make no difference, so a prompt that has only those and spaces before its line's text gets the warning. So does one whose line has another code left in its indentation. Words after a prompt, as in `--More--(45%)`, are only erased by enough backspaces.
 - If a line begins with an escape code, its leading codes and the spaces between them are dropped, whether or not the dump has a prompt.
-- A device is named by its file's path below the folder. Two files with the same hostname are two devices, and get a warning. A file whose unindented `hostname` or `sysname` lines give two different names gets one warning, and the exit code stays the same. The spaces around a name don't matter, and its case does.
+- A device is named by its file's path below the folder. Two files with the same hostname are two devices, and get a warning if `hostname`, `sysname`, `host-name` or `set system host-name` gives it. A file whose unindented `hostname` or `sysname` lines give two different names gets one warning, and the exit code stays the same. The spaces around a name don't matter, and its case does.
 - Hidden files and folders are skipped, and so is the inventory if it's in the folder. Symbolic links and special files are skipped with a warning. A dump that can't be read fails the run, and the old table stays.
 - An output path is refused with 2 if any symbolic link on its way is in the folder of dumps, even one that's hidden or leads nowhere. One that only passes through the folder, as `c/../links.csv` does, is allowed.
 - A Cisco-style block is an unindented `interface` line and the indented lines below it. A separator, which is an unindented `!` or `#` without words, ends it. With words, that's a comment, and is in the block if more indented lines of the block follow.
@@ -45,10 +41,10 @@
 - A comment at the end of an unindented block is part of it. So in a dump that indents no block, a comment that's right above an `interface` line counts for the interface before, unless a separator or `exit` comes between. In an indented dump, it counts for neither.
 - The words `point-to-point`, `multipoint`, `l2transport` and `preconfigure` are never part of a name. Leaving those aside, if the first word after `interface` has a digit and the next begins with an ASCII letter, the first is the name and the rest is a setting in its block, as in IOS XR's `formal` layout. Otherwise all the words are one name, such as `ethernet 1/1` or `range Gi0/1 - 4`.
 - No setting follows a name of several words. So `interface ethernet 1/1 description K-1` is all name, and so is `interface Gi0/1 802.1x K-1`, whose setting doesn't begin with a letter. Two such lines for one port are two interfaces, which can be linked.
-- Nothing in a banner is taken for a setting. A banner is a `banner`, Huawei's `header`, or Junos's login `message` or `announcement`, up to the line that its delimiter ends, or Arista's `EOF`. Except in a `header`, `\"` doesn't close a quoted one. One that's never closed is read as ordinary lines. One that lost its closing delimiter runs to the next such delimiter, if that ends a line. A file gets one warning if any of its banners has a line that would declare a Cisco-style interface outside it, and the exit code stays the same.
-- Only Junos has `/* … */` comments. In a Cisco-style dump, those marks are ordinary text.
+- A banner is a line that begins with `banner`, Huawei's `header`, or Junos's login `message` or `announcement`, and runs to the line that its delimiter ends, or Arista's `EOF`. Except in a `header`, `\"` doesn't close a quoted one. Nothing in it is taken for a setting, unless it's never closed, or its delimiter is a letter, a digit or a `!` with text after it. One that lost its closing delimiter runs to the next such delimiter, if that ends a line. A file gets one warning if any of its banners has a line that would declare a Cisco-style interface outside it, and the exit code stays the same.
+- From a Cisco-style dump's first `interface` line on, `/*` and `*/` are ordinary text.
 - In Junos, only ports in the top-level `interfaces` count, even inactive ones, and not ranges, groups or logical systems. A port's name has a digit, or is `irb`, `vlan` or `vme`. Unit 0 is part of its port, and any other unit is a subinterface, such as `ge-0/0/0.10`. If that section's braces don't match, as in a dump that was cut short, the file gets a warning.
-- An interface that's declared twice in a dump is one interface, and an ID that it mentions twice counts once.
+- An interface that's declared twice in a dump, with the same spelling, is one interface, and an ID that it mentions twice counts once.
 - An interface with several IDs still takes part in each one's link.
 - IDs are listed in the inventory's order, and interfaces by file name and then in the dump's order.
 - In the table, a cell that a spreadsheet would run as a formula gets a `'` in front. In the report, control characters are replaced.

@@ -49,13 +49,7 @@ A dump that was captured from a terminal may have a pager's prompt at the start 
 - `---(more)---`, and `---(more 45%)---` with any percentage
 - `-- MORE --, next page: Space, next line: Enter, quit: Control-C`
 
-Spaces that come after the last erasing code are the line's own indentation, as they are on the screen. Other prompts get no warning, though they can hide an ID or give it to the wrong interface. So turn paging off if you can.
-
-Some dumps can't be read for certain:
-- **Unindented blocks.** In a dump that indents no block, each runs up to the first `exit`, separator (`!` or `#` without words) or `interface` line. A nested section's `exit` ends it too, so IDs below that are missed. If an indented line or the dump's end comes first, the block has only its own line. If nothing separates it from the comments, banners or device-wide settings below it, their IDs count for it. In any other dump, and below a `formal` line, unindented lines count only if `exit` closes them. None of this gets a warning.
-- **A setting on an `interface` line** is told from the name only if the name is one word with a digit, and the setting begins with an ASCII letter. So `interface ethernet 1/1 mtu 9000` is all name, and isn't the same interface as `ethernet 1/1`.
-- **Damaged banners.** A banner that lost its closing delimiter runs on to the next one that ends a line, and so can a one-line ASA banner that begins with a symbol. The interfaces in between are missed. The file gets a warning if a banner has a Cisco-style `interface` line, even a banner that's sound. There's none for Junos's interfaces that are hidden in this way.
-- **Several devices in one file** are read as one, so their ports of the same name are one interface. The file gets a warning if its unindented `hostname` or `sysname` lines, outside banners, give two different names. There's none if the devices have the same name, or give theirs on an indented line or by Junos's `host-name`.
+Spaces that come after the last erasing code are the line's own indentation, as they are on the screen.
 
 ## Near misses
 People type IDs by hand. `--near-misses` says which descriptions have a single or never found ID typed another way. Below the ID's problem line, it adds a line for each such interface, and it ends the counts with two more rows:
@@ -69,13 +63,39 @@ People type IDs by hand. `--near-misses` says which descriptions have a single o
 
 A text spells an ID if both have the same letters and digits in the same order. All other characters are ignored, and so is the case of ASCII letters. `O` counts as `0`, and `I` and `L` as `1`. The last row counts the IDs whose found and near-miss interfaces come to exactly two. A near miss makes no link, and the rest of the output is the same without the option.
 
-Its limits:
+## Limits
+These get no warning unless one is mentioned. The tool has only been tried on dumps that were written for its tests, and not on exports from real devices.
+
+### Reading a dump
+- **Unindented blocks.** In a dump that indents no block, each runs up to the first `exit`, separator (`!` or `#` without words) or `interface` line. A nested section's `exit` ends it too, so IDs below that are missed. If an indented line or the dump's end comes first, the block has only its own line. If nothing separates it from the comments, banners or device-wide settings below it, their IDs count for it. In any other dump, and below a `formal` line, unindented lines count only if `exit` closes them.
+- **Text that's read as settings.** A macro, an `aaa` banner, or a banner whose delimiter is a letter or a digit can quote an interface, which is then taken for a real one.
+- **Damaged banners.** A banner that lost its closing delimiter runs on to the next one that ends a line, and so can a one-line ASA banner that begins with a symbol. The interfaces in between are missed. The file gets a warning if a banner has a Cisco-style `interface` line, even a banner that's sound. There's none for Junos's interfaces that are hidden in this way.
+- **A stray `/*`.** If it begins a line above a Cisco-style dump's first interface, it hides everything up to `*/`.
+- **Damaged captures.** A wrapped or cut line, a log message or a stray character can lose an end of a link, or make a false one. So can a pager's prompt that isn't listed above, so turn paging off if you can.
+- **Encodings.** A file that mixes UTF-16 with other text is misread, and so is UTF-16 with no byte-order mark. File names in Latin-1 are garbled in the table and the report.
+
+### Telling devices and ports apart
+- **A backup is a second device,** and can be linked to its original. Two files with the same hostname get a warning, but not if `switchname` or a Junos `set groups` command gives the name.
+- **Several devices in one file are read as one,** so their ports of the same name are one interface. The file gets a warning if its unindented `hostname` or `sysname` lines, outside banners, give two different names. There's none if the devices have the same name, or give theirs on an indented line or by Junos's `host-name`.
+- **Ports are known only by their names.** A range such as `range Gi0/1 - 4` is one end. A port under two spellings, such as `Gi0/1` and `GigabitEthernet0/1`, is two, which can be linked.
+- **A setting on an `interface` line** is told from the name only if the name is one word with a digit, and the setting begins with an ASCII letter. So `interface ethernet 1/1 mtu 9000` is all name, and isn't the same interface as `ethernet 1/1`.
+
+### Finding IDs
+- **A numeric ID can match a VLAN or an address,** as `1001` does in `encapsulation dot1Q 1001`.
+- **An ID that touches Chinese text is missed,** as in `电路NX-1001`, since those characters are letters.
+- **A tab-separated inventory with one named heading and a bad row is read as one column.** It isn't refused, so its IDs are whole lines, which are never found.
+
+### Finding near misses
 - **No other slip counts,** since a wrong, missing or swapped digit may be another circuit. Nor does an ID that has a letter or digit directly beside it, as in `CIDNX-1001`. Outside ASCII, case matters, and lookalikes such as a Cyrillic `О` are other letters.
 - **Only descriptions are searched.** That's the text after the first word `description` on a line of a block, up to the end of the line, or of the statement in Junos's braces. So `port-name` and `Description` lines aren't searched, and an ID that's split over two lines is missed.
 - **Some IDs get none:** those with fewer than five letters and digits, and those that are linked or flagged. So a link's mistyped third end isn't shown.
 - **Text that's part of another ID doesn't count,** if it lies within a found ID, or within a longer stretch that spells one.
 - **A near miss may be chance.** The description `vlan 100, 123 users` spells the ID `100123`, so read the quote before you correct it. Only an interface's first near miss of each ID is quoted.
 - **It takes about twice as long** as a run without it, and more memory. 200,000 interfaces and 50,000 IDs take a few seconds, and a description of a megabyte takes under one. That grows if hundreds of IDs are spelled inside one another, as `11111` and `111111` are.
+
+### Saving
+- **A linked dump's target can be replaced if you name it directly.** If `configs/z.cfg` is a symbolic link to `../store/z.cfg`, then `-o configs/z.cfg` is refused, but `-o store/z.cfg` isn't. No run reads that file, since links are skipped.
+- **A link that's changed during a run** isn't noticed, if that comes between the check of an output's path and the save.
 
 [NOTES.md](NOTES.md) has the finer rules, for the input and for near misses.
 
@@ -99,10 +119,10 @@ Proved:
 
 Checked on every run:
 - An ID that the search library reports really is in the text, or else the run stops. "No false matches" rests on this check.
-- Neither `--out` nor `--report` leads to the inventory, into the folder of dumps or through a symbolic link that's in it, and `--report` doesn't lead to the table's file. It's proved that these checks come before each save, and the checks themselves are only tested. One test draws links inside and outside the folder. A link that's changed between the check and the save isn't noticed.
+- Neither `--out` nor `--report` leads to the inventory, into the folder of dumps or through a symbolic link that's in it, and `--report` doesn't lead to the table's file. It's proved that these checks come before each save, and the checks themselves are only tested. One test draws links inside and outside the folder.
 
 Only tested:
-- The rest of splitting a dump into blocks: Junos, banners, pager prompts, which lines are `interface` lines, where each block ends, what it's named, and joining the blocks that share a name. So it's only tested that a port that's declared on several lines is one interface, and can't be linked to itself. Mixes of Cisco-style lines are compared with a plain model. Drawn networks are written out in each layout, with comments, banners, annotations and pager prompts, and the whole output is compared with what was put in them. Each known prompt is also put before each line with drawn codes around it, and has to change nothing or get its warning. These dumps and the hand-written ones aren't exports from real devices.
+- The rest of splitting a dump into blocks: Junos, banners, pager prompts, which lines are `interface` lines, where each block ends, what it's named, and joining the blocks that share a name. So it's only tested that a port that's declared on several lines is one interface, and can't be linked to itself. Mixes of Cisco-style lines are compared with a plain model. Drawn networks are written out in each layout, with comments, banners, annotations and pager prompts, and the whole output is compared with what was put in them. Each known prompt is also put before each line with drawn codes around it, and has to change nothing or get its warning.
 - That the search reports every occurrence of every ID, and how neighbors outside ASCII are treated. Both are compared with a plain search on generated text.
 - That no near miss is overlooked, which stretches don't count, how much is quoted, and which IDs would have two ends. These are compared with plain models, on generated text and on drawn networks in each layout.
 - That `--near-misses` leaves the blocks, the warnings, the exit code and the lining up of the counts as they are. Drawn networks are run with it and without.
