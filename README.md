@@ -25,7 +25,7 @@ And out/links.csv holds:
     circuit_id,device_a,interface_a,device_b,interface_b
     NX-1001,bergen-r1.conf,ge-0/0/0,oslo-r1.cfg,GigabitEthernet0/1
 
-It exits with 0 even if there are problems to clean up, with 2 for a wrong command line or input that it can't read, and with 3 if it can't write its output. An inventory with no IDs, or a folder with no interfaces, is likely a failed export, so it's refused with 2 as well, and the last table stays.
+It exits with 0 even if there are warnings, or problems to clean up, with 2 for a wrong command line or input that it can't read, and with 3 if it can't write its output. An inventory with no IDs, or a folder with no interfaces, is likely a failed export, so it's refused with 2 as well, and the last table stays.
 
 ## Saving the report
 `--report FILE` saves the report, to compare with the next run's, and prints just the counts:
