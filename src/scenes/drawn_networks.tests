@@ -2,7 +2,7 @@
 import server/scenarios { CommandResult, read_file, run_command, write_file }
 import ../network { Id, Layout, Network, spelled }
 import ./near_misses { without_near_misses }
-import ../main { command, header, last_report, saving, with_inputs }
+import ../main { command, header, last_report, saving, with_dumps_and_ids }
 
 data Port { device: Text, name: Text, ids: List<Id> }
 
@@ -37,7 +37,7 @@ test "a drawn network gets a plain model's table and report" (
   first_layout: Layout,
   listed: List<Id>,
 ) with scenarios {
-  with_inputs([], listed.map(spelled).join("\n"), () => {
+  with_dumps_and_ids([], listed.map(spelled).join("\n"), () => {
     write_file("configs/empty", "")
     var ports = List<Port>()
     for at, device in devices {
@@ -72,7 +72,7 @@ test "in a drawn network, --near-misses adds a model's lines and counts, and cha
   first_layout: Layout,
   listed: List<Id>,
 ) with scenarios {
-  with_inputs([], listed.map(id => "WXYZ-{id}").join("\n"), () => {
+  with_dumps_and_ids([], listed.map(id => "WXYZ-{id}").join("\n"), () => {
     write_file("configs/empty", "")
     var found = List<Id>(), near = List<(Id, Text)>()
     for at, device in devices {
@@ -125,7 +125,7 @@ test "in a drawn network, --report saves what's printed without it, and prints i
   listed: List<Id>,
   has_near_misses: Bool,
 ) with scenarios {
-  with_inputs([], listed.map(id => "WXYZ-{id}").join("\n"), () => {
+  with_dumps_and_ids([], listed.map(id => "WXYZ-{id}").join("\n"), () => {
     write_file("configs/empty", "")
     for at, device in devices {
       write_file("configs/r{at}", device.dump(layout).replace("AB-", "WXYZ-"))

@@ -1,9 +1,11 @@
 // Which files are dumps, and which of them get a warning.
 import server/scenarios { CommandResult, main_host, read_file, run_command, write_file }
-import ../main { command, last_table, refusal, report, usual_links, with_inputs, with_tool }
+import ../main {
+  command, last_table, refusal, report, usual_links, with_dumps_and_ids, with_one_link,
+}
 
 test "hidden files and folders aren't dumps" with scenarios {
-  with_tool(() => {
+  with_one_link(() => {
     for name in [".r1.swp", ".git/r1", "site/.r2"] {
       write_file("configs/{name}", "interface e9\n description AB-1\n")
     }
@@ -14,7 +16,7 @@ test "hidden files and folders aren't dumps" with scenarios {
 }
 
 test "an inventory that's kept among the dumps isn't one" with scenarios {
-  with_tool(() => {
+  with_one_link(() => {
     write_file("configs/ids", "AB-1\n")
     expect run_command("configs configs/ids -o links.csv").stderr == ""
     expect read_file("links.csv") == usual_links
@@ -22,7 +24,7 @@ test "an inventory that's kept among the dumps isn't one" with scenarios {
 }
 
 test "files that aren't UTF-8 are searched too" with scenarios {
-  with_tool(() => {
+  with_one_link(() => {
     write_file("ids", [0xff, 0xfe, 'A', 0, 'B', 0, '-', 0, '1', 0])
     write_file("configs/r1", concat(["interface e1\n description Z", [u8(0xfc)], "rich AB-1\n"]))
     expect run_command(command).stderr == ""
@@ -31,7 +33,7 @@ test "files that aren't UTF-8 are searched too" with scenarios {
 }
 
 test "files that may make the results wrong get a warning" with scenarios {
-  with_tool(() => {
+  with_one_link(() => {
     write_file("ids", "Oslo,AB-2\nAB-1\n")
     write_file("configs/notes", "AB-1")
     for name in ["r3", "r3.bak"] { write_file("configs/{name}", "hostname r3\ninterface e0\n") }
@@ -55,10 +57,13 @@ test "a banner that runs on over an interface gets a warning" with scenarios {
   )
   hidden = "interface Gi0/1\n description K-1\n!"
   cut = "{opening}\n{hidden}\n{closing}\ninterface Gi0/2\n description K-2\n!\n"
-  with_inputs([("cut.cfg", cut)], "K-1\nK-2\n", () => {
-    problem_lines = ["single       K-2: cut.cfg Gi0/2", "never found  K-1"]
+  with_dumps_and_ids([("cut.cfg", cut)], "K-1\nK-2\n", () => {
+    problems = """
+      single       K-2: cut.cfg Gi0/2
+      never found  K-1
+      """
     expect run_command(command) == CommandResult {
-      stdout: report(problem_lines, interfaces: 1, linked: 0),
+      stdout: report(problems, interfaces: 1, linked: 0),
       stderr: "circuit-links: warning: cut.cfg has an interface line inside a banner, "
         + "so interfaces may be missed\n",
     }
@@ -67,9 +72,9 @@ test "a banner that runs on over an interface gets a warning" with scenarios {
 
 test "two devices in one file are read as one, with a warning" with scenarios {
   ports = "!\ninterface Gi0/1\n description K-1\n!\nend\n"
-  with_inputs([("two.cfg", "hostname a\n{ports}hostname b\n{ports}")], "K-1\n", () => {
+  with_dumps_and_ids([("two.cfg", "hostname a\n{ports}hostname b\n{ports}")], "K-1\n", () => {
     expect run_command(command) == CommandResult {
-      stdout: report(["single       K-1: two.cfg Gi0/1"], interfaces: 1, linked: 0),
+      stdout: report("single       K-1: two.cfg Gi0/1", interfaces: 1, linked: 0),
       stderr: "circuit-links: warning: two.cfg has more than one hostname, "
         + "but is read as one device\n",
     }
@@ -77,7 +82,7 @@ test "two devices in one file are read as one, with a warning" with scenarios {
 }
 
 test "a folder with no interfaces is refused after its warnings" with scenarios {
-  with_inputs([("a.cfg", ""), ("b.cfg", "% Authorization failed.\n")], "K-1\n", () => {
+  with_dumps_and_ids([("a.cfg", ""), ("b.cfg", "% Authorization failed.\n")], "K-1\n", () => {
     write_file("links.csv", last_table)
     expect run_command(command) == CommandResult {
       exit_code: 2,
@@ -94,7 +99,7 @@ test "a folder with no interfaces is refused after its warnings" with scenarios 
 }
 
 test "a subfolder that can't be looked at fails the run" with scenarios {
-  with_tool(() => {
+  with_one_link(() => {
     // Without this third interface, AB-1 would pass for a link.
     write_file("configs/locked/r3", "interface e3\n description AB-1\n")
     write_file("links.csv", "old")

@@ -1,11 +1,12 @@
 // Reading the inventory, as a list or as a table.
 import server/scenarios { CommandResult, read_file, run_command, write_file }
 import ../main {
-  command, first_end, header, last_table, refusal, report, usual_links, with_inputs, with_tool,
+  command, first_end, header, last_table, refusal, report, usual_links, with_dumps_and_ids,
+  with_one_link,
 }
 
 test "the inventory can be a column of a table" with scenarios {
-  with_tool(() => {
+  with_one_link(() => {
     write_file("ids", "Site,Circuit ID\nOslo,AB-1\n")
     expect run_command("{command} --column 'circuit id'").stderr == ""
     expect read_file("links.csv") == usual_links
@@ -19,9 +20,9 @@ test "the inventory can be a column of a table" with scenarios {
 
 test "a tab beside a heading doesn't get a table refused" with scenarios {
   ids = "Site,\tCID\nOslo,NX-1001\nBergen,NX-1002\n"
-  with_inputs([("a.cfg", first_end), ("b.cfg", first_end)], ids, () => {
+  with_dumps_and_ids([("a.cfg", first_end), ("b.cfg", first_end)], ids, () => {
     expect run_command("{command} --column CID")
-      == CommandResult { stdout: report(["never found  NX-1002"], interfaces: 2, linked: 1) }
+      == CommandResult { stdout: report("never found  NX-1002", interfaces: 2, linked: 1) }
   })
 }
 
@@ -32,17 +33,20 @@ test "a placeholder in the inventory makes no link, and is in no count" with sce
     + "interface Gi0/7\n description printer - floor 2 ?\n!\n"
   csv = "Site,CID\nOslo,NX-1001\nBodo,-\nAlta, ? \nMoss,—\nHamar,- -\nMolde,N/A\nVoss,Ø\n"
   (ids, option) = each((csv, "--column CID"), ("NX-1001\n-\n ? \n—\n- -\nN/A\nØ\n", ""))
-  with_inputs([("a.cfg", a), ("b.cfg", b)], ids, () => {
-    problem_lines = ["never found  N/A", "never found  Ø"]
+  with_dumps_and_ids([("a.cfg", a), ("b.cfg", b)], ids, () => {
+    problems = """
+      never found  N/A
+      never found  Ø
+      """
     expect run_command("{command} {option}")
-      == CommandResult { stdout: report(problem_lines, interfaces: 4, linked: 1) }
+      == CommandResult { stdout: report(problems, interfaces: 4, linked: 1) }
     expect read_file("links.csv") == "{header}NX-1001,a.cfg,Gi0/1,b.cfg,Gi0/1\n"
   })
 }
 
 test "an inventory with no IDs is refused, and the last table stays" with scenarios {
   (ids, option) = each(("Site,CID\nOslo, \n", "--column CID"), (" \n", "--column CID"), ("", ""))
-  with_inputs([("a.cfg", each("interface Gi0/1\n description K-1\n", ""))], ids, () => {
+  with_dumps_and_ids([("a.cfg", each("interface Gi0/1\n description K-1\n", ""))], ids, () => {
     write_file("links.csv", last_table)
     expect run_command("{command} {option}") == refusal(2, "ids has no IDs")
     expect read_file("links.csv") == last_table
@@ -55,7 +59,7 @@ test "an inventory of only placeholders has no IDs" with scenarios {
     ("-\n?\n\0\0\0\0", "--column CID"),
     ("Site,CID\nOslo,-\n", "--column CID"),
   )
-  with_inputs([("a.cfg", first_end)], ids, () => {
+  with_dumps_and_ids([("a.cfg", first_end)], ids, () => {
     write_file("links.csv", last_table)
     expect run_command("{command} {option}") == refusal(2, "ids has no IDs")
     expect read_file("links.csv") == last_table

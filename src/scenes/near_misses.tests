@@ -1,6 +1,6 @@
 // What --near-misses adds to the report.
 import server/scenarios { CommandResult, read_file, run_command, write_file }
-import ../main { command, header, with_inputs }
+import ../main { command, header, report, with_dumps_and_ids }
 
 pub fn without_near_misses(printed: Str) -> Text {
   lines = printed.split_inclusive('\n')
@@ -41,27 +41,17 @@ test "near misses come below their ID's line, and only if they're asked for" wit
     !
 
     """
-  printed = """
+  problems = """
     single       OGYX/123456//ZYO: oslo.cfg Gi0/1
     near miss    OGYX/123456//ZYO: bergen.cfg Gi0/1 has "OGYX/123456/ZYO"
     never found  DHEC.654321..ATI
     near miss    DHEC.654321..ATI: bergen.cfg Gi0/2 has "DHEC.654321.ATI"
     near miss    DHEC.654321..ATI: oslo.cfg Gi0/2 has "dhec 654321 ati"
     never found  NX-1002
-
-    Interfaces searched                      6
-    IDs in the inventory                     4
-      linked                                 1
-      flagged (on more than two interfaces)  0
-      single (on only one)                   1
-      never found                            2
-    Interfaces with several IDs              0
-    IDs with near misses                     2
-      with two ends if corrected             2
-
     """
+  printed = report(problems, interfaces: 6, linked: 1, correctable: 2)
   ids = "NX-1001\nDHEC.654321..ATI\nOGYX/123456//ZYO\nNX-1002\n"
-  with_inputs([("bergen.cfg", bergen), ("oslo.cfg", oslo)], ids, () => {
+  with_dumps_and_ids([("bergen.cfg", bergen), ("oslo.cfg", oslo)], ids, () => {
     check_near_misses(command, links: "NX-1001,bergen.cfg,Gi0/3,oslo.cfg,Gi0/3\n", printed: printed)
   })
 }
@@ -85,7 +75,7 @@ test "a near miss is quoted with what runs on from it" with scenarios {
     !
 
     """
-  printed = """
+  problems = """
     never found  NX-1001
     near miss    NX-1001: r1.cfg Gi0/1 has "CID-NX-1001"
     never found  NX-1002
@@ -95,20 +85,10 @@ test "a near miss is quoted with what runs on from it" with scenarios {
     never found  NX-1004
     never found  NX-1005
     near miss    NX-1005: r1.cfg Gi0/5 has "the-new-data-centre-nx1005-until-the-old-ring-"
-
-    Interfaces searched                      5
-    IDs in the inventory                     5
-      linked                                 0
-      flagged (on more than two interfaces)  0
-      single (on only one)                   0
-      never found                            5
-    Interfaces with several IDs              0
-    IDs with near misses                     4
-      with two ends if corrected             0
-
     """
+  printed = report(problems, interfaces: 5, linked: 0, correctable: 0)
   ids = "NX-1001\nNX-1002\nNX-1003\nNX-1004\nNX-1005\n"
-  with_inputs([("r1.cfg", r1)], ids, () => {
+  with_dumps_and_ids([("r1.cfg", r1)], ids, () => {
     check_near_misses(command, links: "", printed: printed)
   })
 }
@@ -138,7 +118,7 @@ test "a stretch within a found mention or a longer stretch is no near miss" with
     !
 
     """
-  printed = """
+  problems = """
     single       NX-200: r1.cfg Gi0/3
     near miss    NX-200: r1.cfg Gi0/4 has "nx 200"
     single       NX-200-2: r1.cfg Gi0/1
@@ -148,20 +128,10 @@ test "a stretch within a found mention or a longer stretch is no near miss" with
     near miss    AB-3004: r2.cfg Gi0/2 has "ab3004"
     never found  AB-300-4
     near miss    AB-300-4: r2.cfg Gi0/2 has "ab3004"
-
-    Interfaces searched                      6
-    IDs in the inventory                     4
-      linked                                 0
-      flagged (on more than two interfaces)  0
-      single (on only one)                   3
-      never found                            1
-    Interfaces with several IDs              0
-    IDs with near misses                     4
-      with two ends if corrected             2
-
     """
+  printed = report(problems, interfaces: 6, linked: 0, correctable: 2)
   ids = "NX-200\nNX-200-2\nAB-3004\nAB-300-4\n"
-  with_inputs([("r1.cfg", r1), ("r2.cfg", r2)], ids, () => {
+  with_dumps_and_ids([("r1.cfg", r1), ("r2.cfg", r2)], ids, () => {
     check_near_misses(command, links: "", printed: printed)
   })
 }
@@ -188,27 +158,17 @@ test "only descriptions are searched, each alone, and only for IDs that are long
      description nx-2001
 
     """
-  printed = """
+  problems = """
     never found  100123
     near miss    100123: r1.cfg Gi0/2 has "100 123"
     never found  NX-2001
     never found  K-234
     never found  K-2345
     near miss    K-2345: r1.cfg Gi0/4 has "k-2345"
-
-    Interfaces searched                      4
-    IDs in the inventory                     4
-      linked                                 0
-      flagged (on more than two interfaces)  0
-      single (on only one)                   0
-      never found                            4
-    Interfaces with several IDs              0
-    IDs with near misses                     2
-      with two ends if corrected             0
-
     """
+  printed = report(problems, interfaces: 4, linked: 0, correctable: 0)
   ids = "100123\nNX-2001\nK-234\nK-2345\n"
-  with_inputs([("r1.cfg", r1)], ids, () => {
+  with_dumps_and_ids([("r1.cfg", r1)], ids, () => {
     check_near_misses(command, links: "", printed: printed)
   })
 }
@@ -253,7 +213,7 @@ test "an ID gets no near miss if it's linked or flagged, or where it's found" wi
     !
 
     """
-  printed = """
+  problems = """
     flagged      NX-3002: r1.cfg Gi0/2, r2.cfg Gi0/2, r3.cfg Gi0/1
     single       NX-3003: r1.cfg Gi0/3
     single       NX-3004: r1.cfg Gi0/4
@@ -261,20 +221,10 @@ test "an ID gets no near miss if it's linked or flagged, or where it's found" wi
     near miss    NX-3004: r3.cfg Gi0/2 has "NX3004"
     never found  NX-3005
     near miss    NX-3005: r2.cfg Gi0/3 has "nx-3005"
-
-    Interfaces searched                      10
-    IDs in the inventory                      5
-      linked                                  1
-      flagged (on more than two interfaces)   1
-      single (on only one)                    2
-      never found                             1
-    Interfaces with several IDs               0
-    IDs with near misses                      2
-      with two ends if corrected              0
-
     """
+  printed = report(problems, interfaces: 10, linked: 1, correctable: 0)
   ids = "NX-3001\nNX-3002\nNX-3003\nNX-3004\nNX-3005\n"
-  with_inputs([("r1.cfg", r1), ("r2.cfg", r2), ("r3.cfg", r3)], ids, () => {
+  with_dumps_and_ids([("r1.cfg", r1), ("r2.cfg", r2), ("r3.cfg", r3)], ids, () => {
     check_near_misses(command, links: "NX-3001,r1.cfg,Gi0/1,r2.cfg,Gi0/1\n", printed: printed)
   })
 }
@@ -298,7 +248,7 @@ test "near misses are found in Junos and in the formal layout" with scenarios {
     interface Te0/0/0/2 description NX-4002é
 
     """
-  printed = """
+  problems = """
     single       NX-4001: a.conf ge-0/0/0
     near miss    NX-4001: b.conf xe-1/0/0 has "NX–4001"
     single       NX-4002: a.conf ge-0/0/0
@@ -306,20 +256,10 @@ test "near misses are found in Junos and in the formal layout" with scenarios {
     near miss    NX-4003: a.conf ge-0/0/0.10 has "nx 4003"
     near miss    NX-4003: xr.cfg Te0/0/0/1 has "NX.4003"
     several IDs  a.conf ge-0/0/0: NX-4001, NX-4002
-
-    Interfaces searched                      5
-    IDs in the inventory                     3
-      linked                                 0
-      flagged (on more than two interfaces)  0
-      single (on only one)                   2
-      never found                            1
-    Interfaces with several IDs              1
-    IDs with near misses                     2
-      with two ends if corrected             2
-
     """
+  printed = report(problems, interfaces: 5, linked: 0, correctable: 2)
   ids = "Site,CID\nOslo,NX-4001\nOslo,NX-4002\nBergen,NX-4003\n"
-  with_inputs([("a.conf", a), ("b.conf", b), ("xr.cfg", xr)], ids, () => {
+  with_dumps_and_ids([("a.conf", a), ("b.conf", b), ("xr.cfg", xr)], ids, () => {
     check_near_misses("{command} --column CID", links: "", printed: printed)
   })
 }
@@ -327,20 +267,9 @@ test "near misses are found in Junos and in the formal layout" with scenarios {
 test "the near misses are counted even if there are none" with scenarios {
   r1 = "interface Gi0/1\n description NX-5001\n!\n"
   r2 = "interface Gi0/1\n description NX-5001\n!\n"
-  printed = """
-    Interfaces searched                      2
-    IDs in the inventory                     1
-      linked                                 1
-      flagged (on more than two interfaces)  0
-      single (on only one)                   0
-      never found                            0
-    Interfaces with several IDs              0
-    IDs with near misses                     0
-      with two ends if corrected             0
-
-    """
+  printed = report("", interfaces: 2, linked: 1, correctable: 0)
   ids = "NX-5001\n"
-  with_inputs([("r1.cfg", r1), ("r2.cfg", r2)], ids, () => {
+  with_dumps_and_ids([("r1.cfg", r1), ("r2.cfg", r2)], ids, () => {
     check_near_misses(command, links: "NX-5001,r1.cfg,Gi0/1,r2.cfg,Gi0/1\n", printed: printed)
   })
 }

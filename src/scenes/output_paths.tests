@@ -2,7 +2,7 @@
 import file_details
 import system
 import server/scenarios { main_host, read_file, run_command, write_file }
-import ../main { command, last_table, refusal, usual_links, with_tool }
+import ../main { command, last_table, refusal, usual_links, with_one_link }
 
 const stored_dump = "interface e3\n description AB-1\n"
 
@@ -17,7 +17,7 @@ fn make_link(at: Str, target: Str) {
 }
 
 test "the table can't replace an input, or go among the dumps" with scenarios {
-  with_tool(() => {
+  with_one_link(() => {
     for out in [
       "ids", "./ids", "configs/r1", "configs/site/../r1", "configs/site/links.csv",
       "configs/.links.csv",
@@ -32,7 +32,7 @@ test "the table can't replace an input, or go among the dumps" with scenarios {
 }
 
 test "the report can't replace an input, or go among the dumps" with scenarios {
-  with_tool(() => {
+  with_one_link(() => {
     write_file("links.csv", "old")
     for path in [
       "ids", "./ids", "configs/r1", "configs/site/../r1", "configs/site/report.txt",
@@ -51,7 +51,7 @@ test "the report can't replace an input, or go among the dumps" with scenarios {
 
 test "the report can't replace the table, even one that isn't saved yet" with scenarios {
   last: Text? = each(none, some(last_table))
-  with_tool(() => {
+  with_one_link(() => {
     if last is some(text) { write_file("links.csv", text) }
     for path in ["links.csv", "./links.csv", "configs/../links.csv"] {
       expect run_command("{command} --report {path}")
@@ -63,7 +63,7 @@ test "the report can't replace the table, even one that isn't saved yet" with sc
 }
 
 test "no output is saved through a link that's among the dumps" with scenarios {
-  with_tool(() => {
+  with_one_link(() => {
     write_file("store/z", stored_dump)
     write_file("links.csv", "old")
     make_link("configs/z", "../store/z")
@@ -123,7 +123,7 @@ fn Route.written(self, top: Str) -> Text {
 // Returns a run's exit code, and the files that it changed.
 fn saved_by(arguments: Str, links: [(Text, Text)]) -> (Int, List<Text>) {
   var outcome = (0, List<Text>())
-  with_tool(() => {
+  with_one_link(() => {
     write_file("store/z", stored_dump)
     for (at, target) in links { make_link(at, target) }
     before = main_host().edit_disk(disk => disk.files)

@@ -1,17 +1,6 @@
 // Whole runs on dumps that have a pager's prompts.
 import server/scenarios { CommandResult, read_file, run_command }
-import ../main { command, first_end, header, report, with_inputs }
-
-const one_link = """
-  Interfaces searched                      2
-  IDs in the inventory                     1
-    linked                                 1
-    flagged (on more than two interfaces)  0
-    single (on only one)                   0
-    never found                            0
-  Interfaces with several IDs              0
-
-  """
+import ../main { command, first_end, header, report, with_dumps_and_ids }
 
 fn prompt_warning(device: Str) -> Text {
   "circuit-links: warning: {device} has a pager's prompt that isn't erased, "
@@ -37,20 +26,12 @@ test "Junos's and HP's prompts are ignored if they're erased or alone on a line"
     }
 
     """
-  printed = """
+  problems = """
     flagged      NX-1001: a.cfg Gi0/1, hp.cfg 1, j.conf ge-0/0/1.10
     single       NX-1002: j.conf ge-0/0/1.20
-
-    Interfaces searched                      5
-    IDs in the inventory                     2
-      linked                                 0
-      flagged (on more than two interfaces)  1
-      single (on only one)                   1
-      never found                            0
-    Interfaces with several IDs              0
-
     """
-  with_inputs(
+  printed = report(problems, interfaces: 5, linked: 0)
+  with_dumps_and_ids(
     [("a.cfg", first_end), ("hp.cfg", hp), ("j.conf", junos)],
     "NX-1001\nNX-1002\n",
     () => {
@@ -69,20 +50,12 @@ test "a prompt that's erased with NULs, a shift-in or a cursor move hides nothin
   e = "interface Ethernet1/1\n  mtu 9216\n\n"
     + "--More--\r        \u{1b}[8Dinterface Ethernet1/2\n  description NX-1004\n"
   a = "{first_end}interface Gi0/4\n description NX-1004\n!\n"
-  printed = """
+  problems = """
     flagged      NX-1001: a.cfg Gi0/1, b.cfg Gi0/1, c.cfg Gi0/1
     single       NX-1002: d.cfg Ethernet1/1
     single       NX-1003: d.cfg Ethernet1/2
-
-    Interfaces searched                      8
-    IDs in the inventory                     4
-      linked                                 1
-      flagged (on more than two interfaces)  1
-      single (on only one)                   2
-      never found                            0
-    Interfaces with several IDs              0
-
     """
+  printed = report(problems, interfaces: 8, linked: 1)
   dumps: List<(Str, Str)> = [
     ("a.cfg", a),
     ("b.cfg", first_end),
@@ -90,7 +63,7 @@ test "a prompt that's erased with NULs, a shift-in or a cursor move hides nothin
     ("d.cfg", d),
     ("e.cfg", e),
   ]
-  with_inputs(dumps, "NX-1001\nNX-1002\nNX-1003\nNX-1004\n", () => {
+  with_dumps_and_ids(dumps, "NX-1001\nNX-1002\nNX-1003\nNX-1004\n", () => {
     expect run_command(command) == CommandResult { stdout: printed }
     expect read_file("links.csv") == "{header}NX-1004,a.cfg,Gi0/4,e.cfg,Ethernet1/2\n"
   })
@@ -109,9 +82,11 @@ test "a prompt of Junos's that isn't erased gets a warning" with scenarios {
 
       """,
   )
-  with_inputs([("a.cfg", first_end), ("b.conf", b)], "NX-1001\n", () => {
-    expect run_command(command)
-      == CommandResult { stdout: one_link, stderr: prompt_warning("b.conf") }
+  with_dumps_and_ids([("a.cfg", first_end), ("b.conf", b)], "NX-1001\n", () => {
+    expect run_command(command) == CommandResult {
+      stdout: report("", interfaces: 2, linked: 1),
+      stderr: prompt_warning("b.conf"),
+    }
   })
 }
 
@@ -119,9 +94,9 @@ test "a prompt that's only blanked out gets a warning, even if it's highlighted"
   prompt = each("--More--", "\u{1b}[7m--More--\u{1b}[m")
   b = "interface Ethernet1/1\n  mtu 9216\n\n"
     + "{prompt}        interface Ethernet1/2\n  description NX-1001\n"
-  with_inputs([("a.cfg", first_end), ("b.cfg", b)], "NX-1001\n", () => {
+  with_dumps_and_ids([("a.cfg", first_end), ("b.cfg", b)], "NX-1001\n", () => {
     expect run_command(command) == CommandResult {
-      stdout: report(["single       NX-1001: a.cfg Gi0/1"], interfaces: 2, linked: 0),
+      stdout: report("single       NX-1001: a.cfg Gi0/1", interfaces: 2, linked: 0),
       stderr: prompt_warning("b.cfg"),
     }
   })

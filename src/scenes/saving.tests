@@ -2,24 +2,23 @@
 import server/scenarios { CommandResult, read_file, run_command, start_command, write_file }
 import server/scenarios { check_all_or_nothing, check_concurrent, main_host, set_disk_fault }
 import ../main {
-  command, header, last_report, last_table, refusal, report, saving, with_inputs, with_tool,
+  command, counts, header, last_report, last_table, refusal, report, saving, with_dumps_and_ids,
+  with_one_link,
 }
 
 const nx_links = "{header}NX-1001,bergen.cfg,Gi0/1,oslo.cfg,Gi0/1\n"
 
-const nx_counts = """
-  Interfaces searched                      6
-  IDs in the inventory                     4
-    linked                                 1
-    flagged (on more than two interfaces)  1
-    single (on only one)                   1
-    never found                            1
-  Interfaces with several IDs              1
-
+const nx_problems = """
+  flagged      NX-2040: bergen.cfg Gi0/2, bergen.cfg Gi0/3, oslo.cfg Gi0/2
+  single       NX-3005: oslo.cfg Gi0/2
+  never found  NX-4000
+  several IDs  oslo.cfg Gi0/2: NX-2040, NX-3005
   """
 
-// Runs a test's commands on a machine whose two devices have each kind of problem.
-fn with_problems(scene: fn()) {
+const nx_counts = counts(nx_problems, interfaces: 6, linked: 1)
+
+// Runs a test's commands on a machine whose two devices give `nx_links` and `nx_problems`.
+fn with_each_kind_of_problem(scene: fn()) {
   bergen = """
     hostname bergen
     !
@@ -49,47 +48,40 @@ fn with_problems(scene: fn()) {
 
     """
   ids = "NX-1001\nNX-2040\nNX-3005\nNX-4000\n"
-  with_inputs([("bergen.cfg", bergen), ("oslo.cfg", oslo)], ids, scene)
+  with_dumps_and_ids([("bergen.cfg", bergen), ("oslo.cfg", oslo)], ids, scene)
 }
 
 test "a run that has IDs and interfaces but no links replaces the table" with scenarios {
-  with_inputs([("a.cfg", "interface Gi0/1\n")], "K-1\n", () => {
+  with_dumps_and_ids([("a.cfg", "interface Gi0/1\n")], "K-1\n", () => {
     write_file("links.csv", last_table)
     expect run_command(command)
-      == CommandResult { stdout: report(["never found  K-1"], interfaces: 1, linked: 0) }
+      == CommandResult { stdout: report("never found  K-1", interfaces: 1, linked: 0) }
     expect read_file("links.csv") == header
   })
 }
 
 test "an --out below a file is output that can't be written" with scenarios {
-  with_tool(() => {
+  with_one_link(() => {
     expect run_command("configs ids -o ids/links.csv")
       == refusal(3, "can't save the link table: \"ids/links.csv\": it isn't a folder")
   })
 }
 
 test "whatever fails, the table is the old one or the new one" with scenarios {
-  with_tool(() => {
+  with_one_link(() => {
     write_file("links.csv", "old")
     check_all_or_nothing(command)
   })
 }
 
 test "two runs at once act as if one ran after the other" with scenarios {
-  with_tool(() => check_concurrent(command, "configs/site ids -o links.csv"))
+  with_one_link(() => check_concurrent(command, "configs/site ids -o links.csv"))
 }
 
 test "--report saves the report without the warnings, and prints just the counts" with scenarios {
-  problem_lines = """
-    flagged      NX-2040: bergen.cfg Gi0/2, bergen.cfg Gi0/3, oslo.cfg Gi0/2
-    single       NX-3005: oslo.cfg Gi0/2
-    never found  NX-4000
-    several IDs  oslo.cfg Gi0/2: NX-2040, NX-3005
-
-    """
-  whole = "{problem_lines}\n{nx_counts}"
+  whole = report(nx_problems, interfaces: 6, linked: 1)
   stderr = "circuit-links: warning: notes.txt has no interface blocks\n"
-  with_problems(() => {
+  with_each_kind_of_problem(() => {
     write_file("configs/notes.txt", "ask the carrier\n")
     expect run_command(saving) == CommandResult { stdout: nx_counts, stderr }
     expect read_file("links.csv") == nx_links
@@ -101,42 +93,30 @@ test "--report saves the report without the warnings, and prints just the counts
 
 test "a report with near misses replaces a longer one, and its two rows are printed"
     with scenarios {
-  rows = """
-    IDs with near misses                     1
-      with two ends if corrected             1
-
-    """
-  with_problems(() => {
+  near_miss = "near miss    NX-3005: bergen.cfg Gi0/4 has \"nx 3005\"\n"
+  all_counts = counts(near_miss + nx_problems, interfaces: 6, linked: 1, correctable: 1)
+  with_each_kind_of_problem(() => {
     write_file("report.txt", last_report)
-    expect run_command("{saving} --near-misses") == CommandResult { stdout: nx_counts + rows }
+    expect run_command("{saving} --near-misses") == CommandResult { stdout: all_counts }
     expect read_file("links.csv") == nx_links
     printed = run_command("{command} --near-misses").stdout
-    expect printed.contains("near miss    NX-3005: bergen.cfg Gi0/4 has \"nx 3005\"\n")
+    expect printed.contains(near_miss)
     expect read_file("report.txt") == printed
   })
 }
 
 test "with no problems, the saved report has only the counts" with scenarios {
-  counts = """
-    Interfaces searched                      2
-    IDs in the inventory                     1
-      linked                                 1
-      flagged (on more than two interfaces)  0
-      single (on only one)                   0
-      never found                            0
-    Interfaces with several IDs              0
-
-    """
+  whole = counts("", interfaces: 2, linked: 1)
   bergen = "hostname bergen\n!\ninterface Gi0/1\n description to oslo NX-1001\n!\n"
   oslo = "hostname oslo\n!\ninterface Gi0/1\n description to bergen NX-1001\n!\n"
-  with_inputs([("bergen.cfg", bergen), ("oslo.cfg", oslo)], "NX-1001\n", () => {
-    expect run_command(saving) == CommandResult { stdout: counts }
-    expect read_file("report.txt") == counts
+  with_dumps_and_ids([("bergen.cfg", bergen), ("oslo.cfg", oslo)], "NX-1001\n", () => {
+    expect run_command(saving) == CommandResult { stdout: whole }
+    expect read_file("report.txt") == whole
   })
 }
 
 test "a run that's refused, or can't save its table, keeps the last report" with scenarios {
-  with_problems(() => {
+  with_each_kind_of_problem(() => {
     write_file("report.txt", last_report)
     expect run_command("configs ids -o missing/links.csv --report report.txt")
       == refusal(3, "can't save the link table: \"missing/links.csv\": no such file or folder")
@@ -156,7 +136,7 @@ test "if the report can't be saved, the new table stays and nothing is printed" 
     ("locked/old", "access is denied"),
     ("locked/new", "access is denied"),
   )
-  with_problems(() => {
+  with_each_kind_of_problem(() => {
     write_file("reports/old", "")
     write_file("locked/old", "")
     main_host().edit_disk(disk => disk.denied.push("locked"))
@@ -168,7 +148,7 @@ test "if the report can't be saved, the new table stays and nothing is printed" 
 
 test "a refusal, or a table that can't be saved, comes before a fault in the report's path"
     with scenarios {
-  with_tool(() => {
+  with_one_link(() => {
     write_file("locked/old", "")
     write_file("empty/.keep", "")
     main_host().edit_disk(disk => disk.denied.push("locked"))
@@ -181,7 +161,7 @@ test "a refusal, or a table that can't be saved, comes before a fault in the rep
 
 // The two files aren't replaced as one, so the table is up to date from the start.
 test "whatever fails, the report is the old one or the new one" with scenarios {
-  with_problems(() => {
+  with_each_kind_of_problem(() => {
     write_file("links.csv", nx_links)
     write_file("report.txt", last_report)
     check_all_or_nothing(saving)
@@ -190,7 +170,7 @@ test "whatever fails, the report is the old one or the new one" with scenarios {
 
 test "a failing disk leaves no new report without its table, and no counts without their report"
     with scenarios {
-  with_problems(() => {
+  with_each_kind_of_problem(() => {
     whole = run_command(command).stdout
     var outcomes = Set<(Int, Text, Text?, Text?)>()
     for changes in 0..20 {
@@ -215,11 +195,11 @@ test "a failing disk leaves no new report without its table, and no counts witho
 }
 
 test "of two runs at once that save one report, each prints its own counts" with scenarios {
-  with_tool(() => check_concurrent(saving, "configs/site ids -o site.csv --report report.txt"))
+  with_one_link(() => check_concurrent(saving, "configs/site ids -o site.csv --report report.txt"))
 }
 
 test "the report is saved even if nobody reads the counts" with scenarios {
-  with_problems(() => {
+  with_each_kind_of_problem(() => {
     process = start_command(saving)
     process.close_output()
     expect process.wait_for_exit(1m) == 141
