@@ -1,7 +1,7 @@
 // Which files are dumps, and which of them get a warning.
 import server/scenarios { CommandResult, main_host, read_file, run_command, write_file }
 import ../main {
-  command, last_table, refusal, report, usual_links, with_dumps_and_ids, with_one_link,
+  command, first_end, last_table, refusal, report, usual_links, with_dumps_and_ids, with_one_link,
 }
 
 test "hidden files and folders aren't dumps" with scenarios {
@@ -47,6 +47,53 @@ test "files that may make the results wrong get a warning" with scenarios {
       "circuit-links: warning: r4 has braces that don't match, so some interfaces may be missed",
     ]
     expect read_file("links.csv") == usual_links
+  })
+}
+
+test "a device that's dumped in both of Junos's layouts gets a warning" with scenarios {
+  braces = """
+    system \{
+        host-name r1;
+    }
+    interfaces \{
+        ge-0/0/0 \{
+            description NX-1001;
+        }
+    }
+
+    """
+  commands = "set system host-name r1\nset interfaces ge-0/0/0 description NX-1001\n"
+  with_dumps_and_ids([("r1.conf", braces), ("r1.set", commands)], "NX-1001\n", () => {
+    expect run_command(command) == CommandResult {
+      stdout: report("", interfaces: 2, linked: 1),
+      stderr: "circuit-links: warning: r1.conf and r1.set both have the hostname r1, "
+        + "but count as two devices\n",
+    }
+  })
+}
+
+test "a dump that's cut short is searched, and a warning names it by its path" with scenarios {
+  cut = """
+    interfaces \{
+        ge-0/0/0 \{
+            description NX-1001;
+        }
+        ge-0/0/1 \{
+            description NX-1002;
+
+    """
+  dumps: List<(Str, Str)> = [
+    ("inv", "NX-1001\nNX-1002\n"),
+    ("a.cfg", first_end),
+    (".old/a.cfg", first_end),
+    ("north/b.conf", cut),
+  ]
+  with_dumps_and_ids(dumps, "", () => {
+    expect run_command("configs configs/inv -o links.csv") == CommandResult {
+      stdout: report("single       NX-1002: north/b.conf ge-0/0/1", interfaces: 3, linked: 1),
+      stderr: "circuit-links: warning: north/b.conf has braces that don't match, "
+        + "so some interfaces may be missed\n",
+    }
   })
 }
 

@@ -26,6 +26,56 @@ test "a tab beside a heading doesn't get a table refused" with scenarios {
   })
 }
 
+test "a table with a bad row is refused, and the last table stays" with scenarios {
+  ids = "Site;CID\nOslo;NX-1001\nBergen;NX-1002;spare\n"
+  with_dumps_and_ids([("a.cfg", first_end), ("north/b.cfg", first_end)], ids, () => {
+    write_file("links.csv", header)
+    expect run_command("{command} --column CID")
+      == refusal(2, "ids: line 3 doesn't have as many cells as the first row")
+    expect read_file("links.csv") == header
+  })
+}
+
+// README.md gives this as a limit.
+test "a tab-separated table with one named heading and a bad row is one column" with scenarios {
+  with_dumps_and_ids([("a.cfg", first_end)], "CID\t\nNX-1001\tOslo\nNX-1002\n", () => {
+    problems = "never found  NX-1001\u{fffd}Oslo\nnever found  NX-1002"
+    expect run_command("{command} --column CID")
+      == CommandResult { stdout: report(problems, interfaces: 1, linked: 0) }
+  })
+}
+
+test "a table with bars can have commas in its cells, and IDs inside one another" with scenarios {
+  a = """
+    interface Gi0/1
+     description AB-1.2
+    !
+    interface Gi0/2
+     description AB-1, backup
+    !
+    interface Gi0/3
+     description AB-123 AB-12/4
+    !
+    interface Gi0/4
+     description AB.77
+    !
+
+    """
+  rows = ["AB-1", "AB-1.2", "AB-12", "77", "AB.77", "AB-1"].map(id => "Storgata 1, Oslo|{id}\n")
+  problems = """
+    single       AB-1: a.cfg Gi0/2
+    single       AB-1.2: a.cfg Gi0/1
+    single       77: a.cfg Gi0/4
+    single       AB.77: a.cfg Gi0/4
+    never found  AB-12
+    several IDs  a.cfg Gi0/4: 77, AB.77
+    """
+  with_dumps_and_ids([("a.cfg", a)], "Street, town| Circuit ID \n{rows.join("")}", () => {
+    expect run_command("{command} --column 'circuit id'")
+      == CommandResult { stdout: report(problems, interfaces: 4, linked: 0) }
+  })
+}
+
 test "a placeholder in the inventory makes no link, and is in no count" with scenarios {
   a = "interface Gi0/1\n description Telia - NX-1001\n!\n"
     + "interface Gi0/2\n description spare - do not use\n!\n"

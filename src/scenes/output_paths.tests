@@ -90,6 +90,16 @@ test "no output is saved through a link that's among the dumps" with scenarios {
   })
 }
 
+// README.md gives this as a limit.
+test "a linked dump's target is replaced if it's named directly" with scenarios {
+  with_one_link(() => {
+    write_file("store/z", stored_dump)
+    make_link("configs/z", "../store/z")
+    expect run_command("configs ids -o store/z").exit_code == 0
+    expect read_file("store/z") == usual_links
+  })
+}
+
 // The places on a disk with drawn links. Those that can be a link say how to get back to the top.
 table Place   | path: Str         | top: Str? {
   dumps       | "configs"         | none

@@ -69,6 +69,30 @@ test "a prompt that's erased with NULs, a shift-in or a cursor move hides nothin
   })
 }
 
+test "leading codes, backspaced words and each kind of line ending hide nothing" with scenarios {
+  b = "interface Gi0/2\n mtu 9000\n--More-- or (q)uit{"\u{8}".repeat(18)} description NX-1002\n!\n"
+  d = "interfaces \{\r\n    ge-0/0/4 \{\r\n        description NX-1004;\r\n    }\r\n}\r\n"
+  dumps: List<(Str, Str)> = [
+    ("a.cfg", "hostname a\n\u{1b}[m \u{1b}[K{first_end}"),
+    ("b.cfg", b),
+    (
+      "c.cfg",
+      "hostname c\r!\rinterface Gi0/3\r description NX-1003\r!\rrouter isis\r hostname dynamic\r",
+    ),
+    ("d.conf", d),
+  ]
+  problems = """
+    single       NX-1001: a.cfg Gi0/1
+    single       NX-1002: b.cfg Gi0/2
+    single       NX-1003: c.cfg Gi0/3
+    single       NX-1004: d.conf ge-0/0/4
+    """
+  with_dumps_and_ids(dumps, "NX-1001\r\nNX-1002\r\nNX-1003\r\nNX-1004\r\n", () => {
+    expect run_command(command)
+      == CommandResult { stdout: report(problems, interfaces: 4, linked: 0) }
+  })
+}
+
 test "a prompt of Junos's that isn't erased gets a warning" with scenarios {
   b = each(
     "set interfaces ge-0/0/1 description NX-1001\n---(more)---set interfaces ge-0/0/1 mtu 9000\n",
