@@ -11,3 +11,4 @@ limits src/main.stet
 folder src/config restricted
 folder src/matching restricted
 folder src/report restricted
+folder src/text restricted

@@ -5,7 +5,7 @@ import matching/circuits { Interface, Mentions }
 import matching/near_misses { Sighting }
 import matching/search { Finder }
 import matching/spelling { Speller, is_described }
-import ./encoding
+import text/encoding
 
 // The warnings are about files that may make the results wrong.
 pub data Findings { mentions: Mentions, sightings: List<Sighting>, warnings: List<Text> }

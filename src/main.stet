@@ -13,8 +13,8 @@ import matching/search { Finder }
 import matching/spelling { Speller }
 import report/link_table
 import report/problems { Report }
+import text/encoding
 import ./configs { Findings }
-import ./encoding
 import ./inventory
 import ./symlinks
 

@@ -21,6 +21,7 @@ pub data Dump {
   has_interface_in_banner: Bool,
 }
 
+// The text has to come from `encoding.decode`, which turns each carriage return into a line break.
 pub fn parse(text: Str, with_descriptions: Bool = false) -> Dump {
   (cleaned, has_unerased_prompt) = pager.without_prompts(text)
   (lines, banners) = split(cleaned)

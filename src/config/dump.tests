@@ -1,3 +1,5 @@
+import text/encoding { decode }
+
 fn interface_blocks(text: Str) -> Map<Text, Text> { parse(text).blocks }
 
 fn hostname(text: Str) -> Text? { parse(text).hostname }
@@ -23,7 +25,7 @@ test "a block is an interface line and the indented lines below it" {
     interface Gi0/3
      description AB-3
     """
-  expect blocks_of(text.replace("\n", ending)) == [
+  expect blocks_of(decode(text.replace("\n", ending))) == [
     ("Gi0/1", "interface Gi0/1\n description AB-1\n !\n\n\tshutdown\n"),
     ("Gi0/2", "interface Gi0/2\n"),
     ("Gi0/3", "interface Gi0/3\n description AB-3\n"),
@@ -327,7 +329,7 @@ test "a description runs from its line's first keyword to the end, except in bra
     ("set interfaces e0 ", ""),
     ("set interfaces e0 unit 0 ", ""),
   )
-  expect descriptions_of("{above}description é; } # description b{below}")
+  expect descriptions_of(decode("{above}description é; } # description b{below}"))
     == ["e0: é; } # description b"]
 }
 

@@ -20,7 +20,7 @@ internal fn split(text: Str) -> (List<Str>, List<Str>) {
     banner_end_at = banner_end(line, rest, edit missing)
     last_line_at = banner_end_at else comment_end(line, rest, dialect, edit missing) else line.size
     end = last_line_at + rest[last_line_at..].find_or_end('\n')
-    lines.push(rest[..end].trim_suffix("\r"))
+    lines.push(rest[..end])
     if banner_end_at is not none { banners.push(rest[..end]) }
     rest = rest[end..].trim_prefix("\n")
   }

@@ -6,8 +6,8 @@ internal type Effect = space | goes_back | clears | moves_on | nothing
 // If the text begins with a stroke that's known, returns its effect and the text after it.
 internal fn after_stroke(text: Str) -> (Effect, Str)? {
   match try text.get(0) {
-    // A lone carriage return has become a line break by now.
-    '\n' | '\r' | '\u{8}' => (:goes_back, text[1..])
+    // A carriage return has become a line break by now.
+    '\n' | '\u{8}' => (:goes_back, text[1..])
     ' ' | '\t' | '\u{c}' => (:space, text[1..])
     // These are padding, the bell, and shifting out and in.
     '\0' | '\u{7}' | '\u{e}' | '\u{f}' => (:nothing, text[1..])

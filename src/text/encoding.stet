@@ -1,4 +1,5 @@
 // Turns a file into text. Old devices and Windows tools don't all write UTF-8.
+pub module
 
 // Reads UTF-16 if there's a byte-order mark for it. Otherwise each line is UTF-8 if it can be, and
 // Latin-1 if not, so that one stray byte in a banner doesn't change how the other lines are read.
