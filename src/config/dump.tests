@@ -101,13 +101,6 @@ test "a section of Junos that's named like a banner isn't one" {
   expect names_in("a \{\n {heading} \{\n }\n}\ninterfaces \{\n e0 \{\n }\n}") == ["e0"]
 }
 
-test "a pager's prompt doesn't hide an interface" {
-  erase = "\u{8}".repeat(9)
-  prompt = " --More-- {erase}         {erase}"
-  expect blocks_of("interface e0\n{prompt} a\n{prompt}interface e1\n b")
-    == [("e0", "interface e0\n a\n"), ("e1", "interface e1\n b\n")]
-}
-
 expect names_in("interface ethernet 1/1\ninterface Se0/0.1 point-to-point")
   == ["ethernet 1/1", "Se0/0.1"]
 

@@ -1,6 +1,6 @@
 // Whole runs on drawn networks, in each layout and with each option.
+import config/network { Id, Layout, Network, spelled }
 import server/scenarios { CommandResult, read_file, run_command, write_file }
-import ../network { Id, Layout, Network, spelled }
 import ./near_misses { without_near_misses }
 import ../main { command, header, last_report, saving, with_dumps_and_ids }
 

@@ -1,5 +1,6 @@
 // Drawn networks, which know what each interface mentions and can be written out in each layout.
 // Nothing here shares code with the parsers.
+pub module
 
 // There are few IDs, so that interfaces share them. AB-1 is a prefix of AB-10 and AB-11.
 pub type Id = Int where 0 <= it <= 11
