@@ -23,7 +23,7 @@ pub data Dump {
 
 // The text has to come from `encoding.decode`, which turns each carriage return into a line break.
 pub fn parse(text: Str, with_descriptions: Bool = false) -> Dump {
-  (cleaned, has_unerased_prompt) = pager.without_prompts(text)
+  (cleaned, has_unerased_prompt) = pager.without_prompts_or_leading_codes(text)
   (lines, banners) = split(cleaned)
   var gathered = Gathered { with_descriptions }
   indented.each_interface_line(lines, (name, line) => gathered.add(name, line, line.size))

@@ -36,6 +36,18 @@ fn has_only_that_warning(captured: Str) -> Bool {
   } and not blocks_of(captured).is_empty()
 }
 
+test "each entry among the known prompts is dropped if it's erased, and otherwise noticed" {
+  known = prompts[each(0..prompts.size)]
+  prompt = if known.ending is some(ending) { "{known.opening}4.5{ending}" } else { known.opening }
+  expect without_prompts_or_leading_codes("a\n{prompt}\u{8}b") == ("a\nb", false)
+  expect without_prompts_or_leading_codes("a\n{prompt} b") == ("a\n{prompt} b", true)
+}
+
+test "the codes that begin a line are dropped, even in a dump with no prompt" {
+  expect without_prompts_or_leading_codes("a\n\u{1b}[m \u{1b}[K b\u{1b}[m\n \u{1b}[mc")
+    == ("a\n b\u{1b}[m\n \u{1b}[mc", false)
+}
+
 test "a pager's prompt doesn't hide an interface" {
   erase = "\u{8}".repeat(9)
   prompt = " --More-- {erase}         {erase}"

@@ -61,6 +61,14 @@ internal fn without_codes(line: Str) -> Text {
   shown
 }
 
+// If the line begins with an escape code, drops its leading codes and the spaces between them.
+internal fn without_leading_codes(line: Str) -> Str {
+  if not line.starts_with("\u{1b}") { return line }
+  var rest = line
+  while after_stroke(rest.trim_start()) is some((_, after)) { rest = after }
+  rest
+}
+
 // Whether the text begins with any control character, known or not. Control-C isn't a code, as
 // Cisco closes a banner with it.
 internal fn begins_with_code(text: Str) -> Bool {
