@@ -6,6 +6,7 @@ import matching/near_misses { Sighting }
 import matching/search { Finder }
 import matching/spelling { Speller, is_described }
 import text/encoding
+import ./warnings { Warnings }
 
 // The warnings are about files that may make the results wrong.
 pub data Findings { mentions: Mentions, sightings: List<Sighting>, warnings: List<Text> }
@@ -55,8 +56,7 @@ pub fn search_folder(
     }
   }
 
-  var mentions: Mentions = Map(), sightings = List<Sighting>(), warnings = List<Text>()
-  var device_by_hostname = Map<Text, Text>()
+  var mentions: Mentions = Map(), sightings = List<Sighting>(), warnings = Warnings()
   listing = io.walk(folder, below => not is_hidden(below))
   for at, entry in listing {
     invariant every earlier in listing[..at] {
@@ -68,45 +68,18 @@ pub fn search_folder(
     device = entry.name
     if is_hidden(device) or entry.stat.kind is :folder { continue }
     if entry.stat.kind is not :file {
-      warnings.push("{device} was skipped, as it's a symbolic link or a special file")
+      warnings.note_skipped(device)
       continue
     }
 
     if io.is_same_file(entry.path, inventory) { continue }
     parsed = read_dump(entry, with_descriptions: speller is not none)
-    if parsed.blocks.is_empty() { warnings.push("{device} has no interface blocks") }
-    if parsed.has_unmatched_braces {
-      warnings.push("{device} has braces that don't match, so some interfaces may be missed")
-    }
-
-    if parsed.has_unerased_prompt {
-      warnings.push(
-        "{device} has a pager's prompt that isn't erased, so an ID may go to the wrong interface"
-      )
-    }
-
-    if parsed.has_interface_in_banner {
-      warnings.push("{device} has an interface line inside a banner, so interfaces may be missed")
-    }
-
-    if parsed.has_several_hostnames {
-      warnings.push("{device} has more than one hostname, but is read as one device")
-    }
-
+    warnings.note_dump(device, parsed)
     credit(edit mentions, device, parsed.blocks, finder)
     if speller is some(given) { sightings += sightings_in(parsed, device, given, finder) }
-
-    // This may be a second copy of one device, or just a name such as Router that nobody changed.
-    hostname = parsed.hostname else continue
-    first = device_by_hostname.get_or_insert(hostname, device)
-    if first != device {
-      warnings.push(
-        "{first} and {device} both have the hostname {hostname}, but count as two devices"
-      )
-    }
   }
 
-  Findings { mentions, sightings, warnings }
+  Findings { mentions, sightings, warnings: warnings.messages }
 }
 
 spec fn has_each_block(mentions: Mentions, device: Text, parsed: Dump) -> Bool {

@@ -84,3 +84,16 @@ test "a dump that can't be read fails the search" {
     ..,
   }
 }
+
+test "a file's warnings come in a fixed order, and then the one that it shares with another" {
+  text = "hostname a\nhostname b\nbanner motd ^C\ninterface e9\n^C\n--More-- a\ninterfaces \{\n"
+  Fs.files["configs/r0"] = copy "hostname a\ninterface e0\n".bytes
+  expect search_dump(text).warnings == [
+    "r1 has no interface blocks",
+    "r1 has braces that don't match, so some interfaces may be missed",
+    "r1 has a pager's prompt that isn't erased, so an ID may go to the wrong interface",
+    banner_warning,
+    "r1 has more than one hostname, but is read as one device",
+    "r0 and r1 both have the hostname a, but count as two devices",
+  ]
+}

@@ -3,6 +3,7 @@ pub module
 
 import text_search { Span }
 import ./descriptions { spans_in }
+import ./hostnames
 import ./indented
 import ./junos
 import ./lines { split }
@@ -15,10 +16,25 @@ pub data Dump {
   blocks: Map<Text, Text>,
   descriptions: Map<Text, List<Span>>,
   hostname: Text?,
-  has_several_hostnames: Bool,
-  has_unmatched_braces: Bool,
-  has_unerased_prompt: Bool,
-  has_interface_in_banner: Bool,
+  flaws: List<Flaw>,
+}
+
+// What may make a dump's results wrong. Its warnings come in this order.
+pub type Flaw =
+  | no_blocks
+  | unmatched_braces
+  | unerased_prompt
+  | interface_in_banner
+  | several_hostnames
+
+// These words follow the dump's name.
+pub table Flaw.warning(self) -> Text {
+  :no_blocks           => "has no interface blocks"
+  :unmatched_braces    => "has braces that don't match, so some interfaces may be missed"
+  :unerased_prompt     =>
+    "has a pager's prompt that isn't erased, so an ID may go to the wrong interface"
+  :interface_in_banner => "has an interface line inside a banner, so interfaces may be missed"
+  :several_hostnames   => "has more than one hostname, but is read as one device"
 }
 
 // The text has to come from `encoding.decode`, which turns each carriage return into a line break.
@@ -29,33 +45,20 @@ pub fn parse(text: Str, with_descriptions: Bool = false) -> Dump {
   indented.each_interface_line(lines, (name, line) => gathered.add(name, line, line.size))
   braces_match =
     junos.each_interface_line(lines, (name, line, end) => gathered.add(name, line, end))
+  flaws = Flaw.all.filter(flaw => match flaw {
+    :no_blocks => gathered.blocks.is_empty()
+    :unmatched_braces => not braces_match
+    :unerased_prompt => has_unerased_prompt
+    :interface_in_banner => banners.any(banner => banner.lines().any(indented.is_declaration))
+    :several_hostnames => hostnames.has_several(lines)
+  })
+
   Dump {
     blocks: take gathered.blocks,
     descriptions: take gathered.descriptions,
-    hostname: hostname_in(lines),
-    has_several_hostnames: Set.of(lines.filter_map(unindented_hostname)).size > 1,
-    has_unmatched_braces: not braces_match,
-    has_unerased_prompt,
-    has_interface_in_banner: banners.any(banner => banner.lines().any(indented.is_declaration)),
+    hostname: hostnames.first_in(lines),
+    flaws,
   }
-}
-
-// Returns the first name that the device gives itself.
-fn hostname_in(lines: [Str]) -> Text? {
-  for line in lines {
-    for keyword in ["hostname ", "sysname ", "host-name ", "set system host-name "] {
-      if line.trim().strip_prefix(keyword) is some(name) { return name.trim_suffix(";") }
-    }
-  }
-
-  none
-}
-
-// An indented line may be another section's setting, as `hostname dynamic` is of `router isis`.
-fn unindented_hostname(line: Str) -> Text? {
-  if not (line.starts_with("hostname") or line.starts_with("sysname")) { return none }
-  words = line.words().list()
-  if words is ["hostname" | "sysname", _, ..] { words[1..].join(" ") } else { none }
 }
 
 type Gathered {

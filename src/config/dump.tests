@@ -281,12 +281,12 @@ test "a dump that's cut short keeps each line above the cut in its block" {
 test "a brace that's lost or cut off is noticed" {
   whole = "interfaces \{\n e0 \{\n  unit 1 \{\n  }\n }\n e1 \{\n }\n}"
   following = each("", "\nsnmp \{\n a;\n}", "\n{whole}")
-  expect not parse(whole + following).has_unmatched_braces
+  expect not parse(whole + following).flaws.has(:unmatched_braces)
 
   at = each("interfaces \{".size..whole.size)
-  expect parse(whole[..at] + following).has_unmatched_braces
+  expect parse(whole[..at] + following).flaws.has(:unmatched_braces)
   if whole[at] is '{' | '}' {
-    expect parse(whole[..at] + whole[at + 1..] + following).has_unmatched_braces
+    expect parse(whole[..at] + whole[at + 1..] + following).flaws.has(:unmatched_braces)
   }
 }
 

@@ -24,18 +24,6 @@ fn without_blank_lines(whole: Dump) -> Dump {
   Dump { ..whole, blocks }
 }
 
-fn is_warned_of(paged: Dump) -> Bool { paged.has_unerased_prompt }
-
-fn has_only_that_warning(captured: Str) -> Bool {
-  parsed(captured) is Dump {
-    has_unerased_prompt: true,
-    has_several_hostnames: false,
-    has_unmatched_braces: false,
-    has_interface_in_banner: false,
-    ..,
-  } and not blocks_of(captured).is_empty()
-}
-
 test "each entry among the known prompts is dropped if it's erased, and otherwise noticed" {
   known = prompts[each(0..prompts.size)]
   prompt = if known.ending is some(ending) { "{known.opening}4.5{ending}" } else { known.opening }
@@ -63,7 +51,8 @@ test "a highlighted prompt, or an ASA's, hides nothing" {
 
 test "a prompt whose erasing codes weren't captured gets a warning" {
   prompt = each(" --More-- ", "  ---- More ----", "<--- More --->")
-  expect has_only_that_warning("interface e0\n{prompt}        interface e1\n description AB-1")
+  expect parsed("interface e0\n{prompt}        interface e1\n description AB-1").flaws
+    == [:unerased_prompt]
 }
 
 test "a prompt that isn't erased changes nothing, or else gets a warning" (
@@ -78,7 +67,7 @@ test "a prompt that isn't erased changes nothing, or else gets a warning" (
     var lines = text.lines().map(line => "{line}")
     lines[at] = "{prompt.text()}{" ".repeat(Int(padding) % 16)}{lines[at]}"
     paged = parsed(lines.join("\n"))
-    expect are_alike(paged, whole) or is_warned_of(paged)
+    expect are_alike(paged, whole) or paged.flaws.has(:unerased_prompt)
   }
 }
 
@@ -86,7 +75,7 @@ test "backspaces erase the words after a prompt, but only if there are enough" {
   erase = "\u{8}".repeat(18)
   whole = parsed("interface e0\n description AB-1")
   expect parsed("interface e0\n--More-- or (q)uit{erase} description AB-1") == whole
-  expect has_only_that_warning("interface e0\n--More-- description AB-1 x\u{8}")
+  expect parsed("interface e0\n--More-- description AB-1 x\u{8}").flaws == [:unerased_prompt]
 }
 
 test "highlighting needs no backspaces of its own" {
@@ -144,7 +133,7 @@ test "whatever comes with a prompt, the dump is read as it is without it, or get
     and last.goes_back
   for captured in paged_by("{lead}{prompt.text()}{sent(erasing)}", text) {
     paged = parsed(captured)
-    expect are_alike(paged, whole) or (not is_erased and is_warned_of(paged))
+    expect are_alike(paged, whole) or (not is_erased and paged.flaws.has(:unerased_prompt))
   }
 }
 
