@@ -1,6 +1,9 @@
 // Reads the carrier's inventory. An ID that's listed twice is one circuit.
 import csv
 import unicode
+import text/characters { is_letter_or_digit }
+
+const separators: List<csv.Separator> = [',', ';', '\t', '|']
 
 pub type Problem =
   | no_such_column(Text)
@@ -20,9 +23,7 @@ pub Problem is Shown {
 }
 
 // An entry that's blank, or a placeholder such as `-`, isn't an ID.
-fn has_letter_or_digit(text: Str) -> Bool {
-  text.chars.any(c => unicode.is_letter(c) or unicode.is_digit(c))
-}
+fn has_letter_or_digit(text: Str) -> Bool { text.chars.any(c => is_letter_or_digit(c)) }
 
 // Reads an ID from each line that has a letter or a digit.
 pub fn from_list(text: Str) -> Set<Text> {
@@ -46,7 +47,7 @@ pub fn from_list(text: Str) -> Set<Text> {
 
 pub fn looks_like_table(text: Str) -> Bool {
   first_line = text.split('\n').first_where(line => has_letter_or_digit(line)) else return false
-  first_line.trim().bytes.any(byte => byte is ',' | ';' | '\t' | '|')
+  separators.any(separator => first_line.trim().has(separator))
 }
 
 // Reads the IDs in one column of a CSV table, whose first row names the columns.
@@ -74,16 +75,23 @@ pub fn from_table(text: Str, column_name: Str) -> Set<Text> {
   ids
 }
 
-// The guess can be misled by what's in the cells, so it only stands if it gives the wanted column.
-// If several separators do, it's the first that splits every row alike.
+// Picks a separator that gives the first row the wanted column. The library's guess can be misled
+// by what's in the cells, so it only helps to break a tie.
 fn separator_of(text: Str, column_name: Str) -> csv.Separator {
   guess = csv.guess_separator(text)
 
   // A tab comes first, since with another separator it would pass for space around a heading.
-  candidates: List<csv.Separator> = ['\t', guess, ',', ';', '|']
-  naming = Set.of(candidates).keys().filter(separator => has_column(text, separator, column_name))
-  if naming is [only] { return only }
-  naming.first_where(separator => has_even_rows(text, separator)) else naming.first() else guess
+  var candidates = Set.of<csv.Separator>(['\t', guess])
+  candidates.extend(separators)
+  naming = candidates.keys().filter(separator => has_column(text, separator, column_name))
+  match naming {
+    // Reading the table will say what's wrong with its first row.
+    [] => guess
+    // There's no choice to make, so the rows needn't be read an extra time.
+    [only] => only
+    // If none splits every row alike, reading the table with the first will find the bad row.
+    [first, ..] => naming.first_where(separator => has_even_rows(text, separator)) else first
+  }
 }
 
 fn has_column(text: Str, separator: csv.Separator, name: Str) -> Bool {

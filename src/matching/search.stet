@@ -5,6 +5,7 @@ part search_lemmas
 
 import unicode
 import extra/multi_search { Match }
+import text/characters { is_letter_or_digit }
 
 pub type Finder { pub readonly ids: List<Text>, searcher: multi_search.Searcher }
 
@@ -303,5 +304,3 @@ internal fn joins_on(neighbor: Char?) -> Bool {
   if Int(c) < 128 { return c is 'a'..='z' | 'A'..='Z' | '0'..='9' | '-' | '/' }
   is_letter_or_digit(c) or unicode.category(c) is :dash_punctuation
 }
-
-internal fn is_letter_or_digit(c: Char) -> Bool { unicode.is_letter(c) or unicode.is_digit(c) }

@@ -4,7 +4,8 @@ pub module
 import text_search { Span }
 import unicode
 import extra/multi_search { Match }
-import ./search { Finder, TooManyIds, is_letter_or_digit, joins_on }
+import text/characters { is_letter_or_digit }
+import ./search { Finder, TooManyIds, joins_on }
 
 // An ID needs this many letters and digits, or text would spell it by chance.
 const min_spelling_chars = 5
