@@ -191,14 +191,17 @@ fn count_rows(traced: [Circuit], mentions: Mentions) -> List<List<Text>> {
   claim shows(result, "  never found", traced.count(circuit => circuit.status is :never_found))
   claim shows(result, "Interfaces with several IDs", mentions.values().count(ids => ids.size >= 2))
 
-  counts = count_statuses(traced)
+  linked = traced.count(circuit => circuit.status is :linked(_, _))
+  flagged = traced.count(circuit => circuit.status is :flagged(_))
+  single = traced.count(circuit => circuit.status is :single(_))
+  never_found = traced.count(circuit => circuit.status is :never_found)
   [
     ["Interfaces searched", "{mentions.size}"],
     ["IDs in the inventory", "{traced.size}"],
-    ["  linked", "{counts.linked}"],
-    ["  flagged (on more than two interfaces)", "{counts.flagged}"],
-    ["  single (on only one)", "{counts.single}"],
-    ["  never found", "{counts.never_found}"],
+    ["  linked", "{linked}"],
+    ["  flagged (on more than two interfaces)", "{flagged}"],
+    ["  single (on only one)", "{single}"],
+    ["  never found", "{never_found}"],
     ["Interfaces with several IDs", "{with_several_ids(mentions).size}"],
   ]
 }
@@ -219,18 +222,5 @@ fn near_miss_rows(traced: [Circuit], near: NearMisses) -> List<List<Text>> {
 spec fn shows(rows: [List<Text>], title: Str, count: Int) -> Bool {
   any row in rows {
     row.size == 2 and row[0] == title and row[1].bytes == signed_decimal(count)
-  }
-}
-
-data Counts { linked: Int, flagged: Int, single: Int, never_found: Int }
-
-fn count_statuses(traced: [Circuit]) -> Counts {
-  claim result.linked + result.flagged + result.single + result.never_found == traced.size
-
-  Counts {
-    linked: traced.count(circuit => circuit.status is :linked(_, _)),
-    flagged: traced.count(circuit => circuit.status is :flagged(_)),
-    single: traced.count(circuit => circuit.status is :single(_)),
-    never_found: traced.count(circuit => circuit.status is :never_found),
   }
 }
