@@ -1,6 +1,6 @@
 import file_details
 import system { FakeDisk }
-import config/network { Delimiter, Device, Layout, cisco_banner, spelled }
+import config/network { Delimiter, Device, Layout, cisco_banner, id_text }
 
 with Fs, Disk, FileInfo, FileControl = FakeDisk.new()
 
@@ -13,7 +13,7 @@ test "each interface gets the IDs that were put on it, and no others" (device: D
     Fs.files["configs/r1"] = copy device.dump(layout).bytes
     findings = search_folder("configs", "ids", Finder(Set.of(every_id)))
     expect findings.mentions.map((interface, ids) => (interface.name, ids))
-      == device.planted().map(((name, ids)) => (name, Set.of(ids.map(spelled))))
+      == device.planted().map(((name, ids)) => (name, Set.of(ids.map(id_text))))
 
     var warnings = List<Text>()
     if device.interfaces.is_empty() { warnings.push("r1 has no interface blocks") }

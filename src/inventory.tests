@@ -52,11 +52,11 @@ type Cell = List<Symbol> where it.size <= 4
 
 // Quotes a cell only if it needs it, as a spreadsheet does.
 fn written(cell: Cell, separator: Str) -> Text {
-  text = spelled(cell)
+  text = text_of(cell)
   if text.contains(separator) or text.has('"') { "\"{text.replace("\"", "\"\"")}\"" } else { text }
 }
 
-fn spelled(cell: Cell) -> Text { cell.map(symbol => symbol.text).join("") }
+fn text_of(cell: Cell) -> Text { cell.map(symbol => symbol.text).join("") }
 
 test "a drawn table gives its column's IDs, whatever its cells and its other heading hold" (
   heading: Cell,
@@ -64,7 +64,7 @@ test "a drawn table gives its column's IDs, whatever its cells and its other hea
   rows: List<(Cell, Cell)>,
 ) {
   listed = rows.map(((_, id)) => id).filter(id => id.has(:letter) or id.has(:digit))
-  expected = Set.of<Text>(listed.map(id => "{spelled(id).trim()}")).keys()
+  expected = Set.of<Text>(listed.map(id => "{text_of(id).trim()}")).keys()
   for separator in [",", ";", "\t", "|"] {
     lines =
       rows.map(((site, id)) => "{written(site, separator)}{separator}{written(id, separator)}\n")

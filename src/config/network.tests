@@ -5,7 +5,7 @@ pub module
 // There are few IDs, so that interfaces share them. AB-1 is a prefix of AB-10 and AB-11.
 pub type Id = Int where 0 <= it <= 11
 
-pub fn spelled(id: Id) -> Text { "AB-{id}" }
+pub fn id_text(id: Id) -> Text { "AB-{id}" }
 
 pub type Layout = indented | flat | flat_without_exit | formal | braces | set_commands
 
@@ -214,10 +214,10 @@ fn Device.formal_lines(self) -> List<Text> {
 
 fn cisco_setting(setting: Setting, indent: Str) -> Text {
   match setting {
-    :description(id) => "{indent}description interface to [{spelled(id)}] # \{"
-    :near_miss(id) => "{indent}description {spelled(id)}/2 x{spelled(id)}"
-    :nested(id) => "{indent}service instance 1\n{indent}{indent}description {spelled(id)}"
-    :comment(id) => "! moved to {spelled(id)}\n{indent}no shutdown"
+    :description(id) => "{indent}description interface to [{id_text(id)}] # \{"
+    :near_miss(id) => "{indent}description {id_text(id)}/2 x{id_text(id)}"
+    :nested(id) => "{indent}service instance 1\n{indent}{indent}description {id_text(id)}"
+    :comment(id) => "! moved to {id_text(id)}\n{indent}no shutdown"
     :remark(marks) => "{indent}description {typed(marks)}"
     :plain => "{indent}mtu 9000"
     :blank => ""
@@ -227,11 +227,11 @@ fn cisco_setting(setting: Setting, indent: Str) -> Text {
 fn cisco_aside(aside: Aside) -> Text {
   match aside {
     :separator => "!"
-    :comment(id) => "! was {spelled(id)}"
+    :comment(id) => "! was {id_text(id)}"
     :remark(marks) => "! note {typed(marks)}"
-    :global(id) => "snmp-server location {spelled(id)}"
+    :global(id) => "snmp-server location {id_text(id)}"
     :section(id) =>
-      "router isis\n hostname dynamic\n interface ge-0/0/0\n  description {spelled(id)}"
+      "router isis\n hostname dynamic\n interface ge-0/0/0\n  description {id_text(id)}"
     :banner(delimiter, marks, id) => cisco_banner(delimiter, banner_text(marks, id))
   }
 }
@@ -239,12 +239,12 @@ fn cisco_aside(aside: Aside) -> Text {
 // Free text that could pass for settings in each layout.
 fn lookalikes(id: Id) -> Text {
   [
-    "description {spelled(id)}",
+    "description {id_text(id)}",
     "exit",
-    "hostname {spelled(id)}",
+    "hostname {id_text(id)}",
     "interface ge-0/0/0",
-    " description {spelled(id)}",
-    "set interfaces ge-0/0/0 description {spelled(id)}",
+    " description {id_text(id)}",
+    "set interfaces ge-0/0/0 description {id_text(id)}",
     "}",
     "interfaces \{",
     "  ge-0/0/9 \{",
@@ -274,14 +274,14 @@ fn Device.brace_lines(self) -> List<Text> {
     is_unit = @is_unit(at)
     for aside in interface.above {
       if aside is :comment(id) and not is_unit {
-        ports.push("    # ge-0/0/8 \{ description {spelled(id)};")
+        ports.push("    # ge-0/0/8 \{ description {id_text(id)};")
       } else {
         above.push(brace_aside(aside))
       }
     }
 
     indent = if is_unit { "        " } else { "    " }
-    if interface.annotation is some(id) { ports.push("{indent}/* To\n{spelled(id)} \{\n}\n*/") }
+    if interface.annotation is some(id) { ports.push("{indent}/* To\n{id_text(id)} \{\n}\n*/") }
     ports.push(indent + @opening(if is_unit { "unit {at}" } else { @port(at) }))
     ports += interface.settings.map(setting => "{indent}    {brace_setting(setting, is_unit)}")
     if is_unit { ports.push(indent + @closing()) }
@@ -301,10 +301,10 @@ fn Device.closing(self) -> Text {
 
 fn brace_setting(setting: Setting, is_unit: Bool) -> Text {
   match setting {
-    :description(id) => "description \"} unit 7 [{spelled(id)}] # \{\";"
-    :near_miss(id) => "description \"{spelled(id)}/2 x{spelled(id)}\";"
-    :nested(id) => "{inner_section(is_unit)} \{\n          description {spelled(id)};\n        }"
-    :comment(id) => "# moved to {spelled(id)} \{"
+    :description(id) => "description \"} unit 7 [{id_text(id)}] # \{\";"
+    :near_miss(id) => "description \"{id_text(id)}/2 x{id_text(id)}\";"
+    :nested(id) => "{inner_section(is_unit)} \{\n          description {id_text(id)};\n        }"
+    :comment(id) => "# moved to {id_text(id)} \{"
     :remark(marks) => "description {quoted(typed(marks))}; /* a\n}\n*/ # {typed(marks)}"
     :plain => "mtu 9000;"
     :blank => ""
@@ -320,11 +320,11 @@ fn brace_aside(aside: Aside) -> Text {
     :separator => ""
     :comment(id) => "/* Was:\n{lookalikes(id)}\n*/"
     :remark(marks) => "# {typed(marks)}"
-    :global(id) => "version {spelled(id)};"
+    :global(id) => "version {id_text(id)};"
     :banner(_, marks, id) =>
       "system \{\n login \{\n  message {quoted(banner_text(marks, id))};\n }\n}"
     :section(id) =>
-      "groups \{\n interfaces \{\n  ge-0/0/0 \{\n   description {spelled(id)};\n  }\n }\n}"
+      "groups \{\n interfaces \{\n  ge-0/0/0 \{\n   description {id_text(id)};\n  }\n }\n}"
   }
 }
 
@@ -335,10 +335,10 @@ fn Device.set_lines(self) -> List<Text> {
     lines += interface.above.map(set_aside)
     lines.push("{path} enable")
     lines += interface.all_settings().map(setting => match setting {
-      :description(id) => "{path} description \"unit 7 [{spelled(id)}] #\""
-      :near_miss(id) => "{path} description \"{spelled(id)}/2 x{spelled(id)}\""
-      :nested(id) => "{path} {inner_section(@is_unit(at))} description {spelled(id)}"
-      :comment(id) => "{path} enable # moved to {spelled(id)}"
+      :description(id) => "{path} description \"unit 7 [{id_text(id)}] #\""
+      :near_miss(id) => "{path} description \"{id_text(id)}/2 x{id_text(id)}\""
+      :nested(id) => "{path} {inner_section(@is_unit(at))} description {id_text(id)}"
+      :comment(id) => "{path} enable # moved to {id_text(id)}"
       :remark(marks) => "{path} description {quoted(typed(marks))}"
       :plain => "{path} mtu 9000"
       :blank => ""
@@ -351,10 +351,10 @@ fn Device.set_lines(self) -> List<Text> {
 fn set_aside(aside: Aside) -> Text {
   match aside {
     :separator => ""
-    :comment(id) => "# set interfaces ge-0/0/0 description {spelled(id)}"
+    :comment(id) => "# set interfaces ge-0/0/0 description {id_text(id)}"
     :remark(marks) => "# {typed(marks)}"
-    :global(id) => "set snmp location {spelled(id)}"
+    :global(id) => "set snmp location {id_text(id)}"
     :banner(_, marks, id) => "set system login message {quoted(banner_text(marks, id))}"
-    :section(id) => "set groups all interfaces ge-0/0/0 description {spelled(id)}"
+    :section(id) => "set groups all interfaces ge-0/0/0 description {id_text(id)}"
   }
 }

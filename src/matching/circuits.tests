@@ -1,4 +1,4 @@
-fn on(device: Str) -> Interface { Interface { device, name: "e0" } }
+pub fn on(device: Str, name: Str = "e0") -> Interface { Interface { device, name } }
 
 fn mentions_of(rows: [(Text, List<Text>)]) -> Mentions {
   Map.of(rows, ((device, ids)) => (on(device), Set.of(ids)))
@@ -15,7 +15,7 @@ test "an ID's status goes by how many interfaces mention it" {
 }
 
 test "two interfaces of one device can be linked" {
-  other = Interface { device: "r1", name: "e1" }
+  other = on("r1", "e1")
   var mentions = mentions_of([("r1", ["A"])])
   mentions[other] = Set.of(["A"])
   expect trace_circuits(Set.of(["A"]), mentions)[0].status == :linked(on("r1"), other)

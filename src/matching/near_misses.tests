@@ -1,6 +1,4 @@
-import ./circuits { Status }
-
-fn on(device: Str) -> Interface { Interface { device, name: "e0" } }
+import ./circuits { Status, on }
 
 fn seen(device: Str, stretch: Str) -> Sighting {
   Sighting { interface: on(device), quote: Quote { before: "x-", stretch, after: "" } }

@@ -58,7 +58,7 @@ table Symbol | text: Str | is_boundary: Bool {
 type Id = List<Symbol> where 1 <= it.size <= 4
 type Piece = id(u8) | symbol(Symbol) | gap
 
-fn spelled(symbols: [Symbol]) -> Text { symbols.map(symbol => symbol.text).join("") }
+fn text_of(symbols: [Symbol]) -> Text { symbols.map(symbol => symbol.text).join("") }
 
 fn is_alone_at(id: [Symbol], text: [Symbol], start: Int) -> Bool {
   end = start + id.size
@@ -112,14 +112,14 @@ test "finds what trying every ID at every place finds" (
   for start in 0..text.size {
     for id in ids {
       if is_alone_at(id, text, start) and not is_in_own_extension(id, ids, text, start) {
-        expected.add(spelled(id))
+        expected.add(text_of(id))
       }
     }
   }
 
-  expect found(ids.map(id => spelled(id)), spelled(text)) == expected.keys().sorted()
+  expect found(ids.map(id => text_of(id)), text_of(text)) == expected.keys().sorted()
 
   // The claims of `ids_in` suppose this.
-  finder = Finder(Set.of(ids.map(id => spelled(id))))
-  claim misses_nothing(finder.hits(spelled(text)), finder.ids, spelled(text))
+  finder = Finder(Set.of(ids.map(id => text_of(id))))
+  claim misses_nothing(finder.hits(text_of(text)), finder.ids, text_of(text))
 }

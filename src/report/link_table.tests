@@ -1,8 +1,6 @@
-import matching/circuits { Interface }
+import matching/circuits { Interface, on }
 
 const header = "circuit_id,device_a,interface_a,device_b,interface_b\n"
-
-fn on(device: Str, name: Str) -> Interface { Interface { device, name } }
 
 fn link(id: Str) -> Circuit {
   Circuit { id, status: :linked(on("r1", "e1"), on("r2", "e2")) }

@@ -1,6 +1,5 @@
+import matching/circuits { on }
 import matching/spelling { Quote }
-
-fn on(device: Str) -> Interface { Interface { device, name: "e0" } }
 
 test "problems are grouped by kind, and the counts come last" {
   mentions = Map.of_pairs([

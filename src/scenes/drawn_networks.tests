@@ -1,5 +1,5 @@
 // Whole runs on drawn networks, in each layout and with each option.
-import config/network { Id, Layout, Network, spelled }
+import config/network { Id, Layout, Network, id_text }
 import server/scenarios { CommandResult, read_file, run_command, write_file }
 import ./near_misses { without_near_misses }
 import ../main { command, header, last_report, saving, with_dumps_and_ids }
@@ -11,18 +11,18 @@ fn modeled(ids: [Id], ports: [Port]) -> (Text, List<Text>, List<Int>) {
   var links = List<Text>(), flagged = List<Text>(), single = List<Text>(), missing = List<Text>()
   for id in ids {
     ends = ports.filter(port => port.ids.has(id))
-    listed = "{spelled(id)}: {ends.map(end => "{end.device} {end.name}").join(", ")}"
+    listed = "{id_text(id)}: {ends.map(end => "{end.device} {end.name}").join(", ")}"
     match ends {
-      [] => missing.push("never found  {spelled(id)}")
+      [] => missing.push("never found  {id_text(id)}")
       [_] => single.push("single       {listed}")
-      [a, b] => links.push("{spelled(id)},{a.device},{a.name},{b.device},{b.name}\n")
+      [a, b] => links.push("{id_text(id)},{a.device},{a.name},{b.device},{b.name}\n")
       else => flagged.push("flagged      {listed}")
     }
   }
 
   var several = List<Text>()
   for port in ports {
-    own = ids.filter(id => port.ids.has(id)).map(spelled)
+    own = ids.filter(id => port.ids.has(id)).map(id_text)
     if own.size > 1 {
       several.push("several IDs  {port.device} {port.name}: {own.join(", ")}")
     }
@@ -37,7 +37,7 @@ test "a drawn network gets a plain model's table and report" (
   first_layout: Layout,
   listed: List<Id>,
 ) with scenarios {
-  with_dumps_and_ids([], listed.map(spelled).join("\n"), () => {
+  with_dumps_and_ids([], listed.map(id_text).join("\n"), () => {
     write_file("configs/empty", "")
     var ports = List<Port>()
     for at, device in devices {
