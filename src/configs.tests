@@ -1,10 +1,10 @@
 import file_details
 import system { FakeDisk }
-import config/network { Delimiter, Device, Layout, cisco_banner, id_text }
+import config/network { Delimiter, Device, Layout, cisco_banner, id_text, mistyped }
 
 with Fs, Disk, FileInfo, FileControl = FakeDisk.new()
 
-const every_id = List.filled_by(12, id => "AB-{id}")
+const every_id = List.filled_by(12, id => id_text(id))
 
 const banner_warning = "r1 has an interface line inside a banner, so interfaces may be missed"
 
@@ -23,13 +23,14 @@ test "each interface gets the IDs that were put on it, and no others" (device: D
 }
 
 test "each interface's sightings are the mistyped IDs in its descriptions" (device: Device) {
-  ids = Set.of(every_id.map(id => id.replace("AB-", "WXYZ-")))
+  ids = Set.of(every_id)
   (finder, speller) = (Finder(ids), Speller(ids))
   for layout in Layout.all {
-    Fs.files["configs/r1"] = copy device.dump(layout).replace("AB-", "wxyz_").bytes
+    Fs.files["configs/r1"] = copy mistyped(device.dump(layout)).bytes
     findings = search_folder("configs", "ids", finder, speller)
     expect findings.sightings.map(seen => (seen.interface.name, seen.quote.typed()))
-      == device.described(layout).map(((name, id, run_on)) => (name, "wxyz_{id}{run_on}"))
+      == device.described(layout)
+        .map(((name, id, run_on)) => (name, mistyped(id_text(id)) + run_on))
     expect search_folder("configs", "ids", finder) == Findings { ..findings, sightings: [] }
   }
 }

@@ -2,10 +2,14 @@
 // Nothing here shares code with the parsers.
 pub module
 
-// There are few IDs, so that interfaces share them. AB-1 is a prefix of AB-10 and AB-11.
+// There are few IDs, so that interfaces share them. WXYZ-1 is a prefix of WXYZ-10 and WXYZ-11.
 pub type Id = Int where 0 <= it <= 11
 
-pub fn id_text(id: Id) -> Text { "AB-{id}" }
+// An ID needs five letters and digits to have near misses.
+pub fn id_text(id: Id) -> Text { "WXYZ-{id}" }
+
+// Turns each ID in the text into a near miss of itself.
+pub fn mistyped(text: Str) -> Text { text.replace("WXYZ-", "wxyz_") }
 
 pub type Layout = indented | flat | flat_without_exit | formal | braces | set_commands
 

@@ -1,8 +1,21 @@
 // Whole runs on drawn networks, in each layout and with each option.
-import config/network { Id, Layout, Network, id_text }
+import config/network { Id, Layout, Network, id_text, mistyped }
 import server/scenarios { CommandResult, read_file, run_command, write_file }
 import ./near_misses { without_near_misses }
 import ../main { command, header, last_report, saving, with_dumps_and_ids }
+
+// Runs a test's commands on a machine with an old table, and the dumps r0, r1 and so on. An empty
+// one is there too, so that the folder exists even if no device was drawn.
+fn with_network(dumps: [Text], listed: [Id], scene: fn()) {
+  with_dumps_and_ids([("empty", "")], listed.map(id_text).join("\n"), () => {
+    for at, text in dumps { write_file("configs/r{at}", text) }
+    write_file("links.csv", "old")
+    scene()
+  })
+}
+
+// The devices take the layouts in turn.
+fn layout_of(at: Int, first: Layout) -> Layout { Layout.all[(Int(first) + at) % Layout.all.size] }
 
 data Port { device: Text, name: Text, ids: List<Id> }
 
@@ -37,16 +50,13 @@ test "a drawn network gets a plain model's table and report" (
   first_layout: Layout,
   listed: List<Id>,
 ) with scenarios {
-  with_dumps_and_ids([], listed.map(id_text).join("\n"), () => {
-    write_file("configs/empty", "")
-    var ports = List<Port>()
-    for at, device in devices {
-      layout = Layout.all[(Int(first_layout) + at) % Layout.all.size]
-      write_file("configs/r{at}", device.dump(layout))
-      for (name, ids) in device.planted() { ports.push(Port { device: "r{at}", name, ids }) }
-    }
+  var dumps = List<Text>(), ports = List<Port>()
+  for at, device in devices {
+    dumps.push(device.dump(layout_of(at, first_layout)))
+    for (name, ids) in device.planted() { ports.push(Port { device: "r{at}", name, ids }) }
+  }
 
-    write_file("links.csv", "old")
+  with_network(dumps, listed, () => {
     result = run_command(command)
     if listed.is_empty() or ports.is_empty() {
       reason = if listed.is_empty() { "ids has no IDs" } else { "configs has no interfaces" }
@@ -72,23 +82,21 @@ test "in a drawn network, --near-misses adds a model's lines and counts, and cha
   first_layout: Layout,
   listed: List<Id>,
 ) with scenarios {
-  with_dumps_and_ids([], listed.map(id => "WXYZ-{id}").join("\n"), () => {
-    write_file("configs/empty", "")
-    var found = List<Id>(), near = List<(Id, Text)>()
-    for at, device in devices {
-      layout = Layout.all[(Int(first_layout) + at) % Layout.all.size]
-      is_mistyped = at % 2 == 0
-      prefix = if is_mistyped { "wxyz_" } else { "WXYZ-" }
-      write_file("configs/r{at}", device.dump(layout).replace("AB-", prefix))
-      planted = if is_mistyped { [] } else { device.planted() }
-      for (_, ids) in planted { found += Set.of(ids).keys() }
-      for (name, id, run_on) in device.described(layout) {
-        if planted.any(((owner, ids)) => owner == name and ids.has(id)) { continue }
-        near.push((id, "near miss    WXYZ-{id}: r{at} {name} has \"{prefix}{id}{run_on}\""))
-      }
+  var dumps = List<Text>(), found = List<Id>(), near = List<(Id, Text)>()
+  for at, device in devices {
+    layout = layout_of(at, first_layout)
+    is_mistyped = at % 2 == 0
+    dumps.push(if is_mistyped { mistyped(device.dump(layout)) } else { device.dump(layout) })
+    planted = if is_mistyped { [] } else { device.planted() }
+    for (_, ids) in planted { found += Set.of(ids).keys() }
+    for (name, id, run_on) in device.described(layout) {
+      if planted.any(((owner, ids)) => owner == name and ids.has(id)) { continue }
+      typed = if is_mistyped { mistyped(id_text(id)) } else { id_text(id) }
+      near.push((id, "near miss    {id_text(id)}: r{at} {name} has \"{typed}{run_on}\""))
     }
+  }
 
-    write_file("links.csv", "old")
+  with_network(dumps, listed, () => {
     result = run_command("{command} --near-misses")
     table = read_file("links.csv")
     write_file("links.csv", "old")
@@ -104,7 +112,7 @@ test "in a drawn network, --near-misses adds a model's lines and counts, and cha
     for line in plain.stdout.lines() {
       expected.push(line)
       id = listed.first_where(each => {
-        line == "never found  WXYZ-{each}" or line.starts_with("single       WXYZ-{each}:")
+        line == "never found  {id_text(each)}" or line.starts_with("single       {id_text(each)}:")
       }) else continue
 
       own = near.filter(miss => miss.0 == id).map(miss => miss.1)
@@ -125,14 +133,8 @@ test "in a drawn network, --report saves what's printed without it, and prints i
   listed: List<Id>,
   has_near_misses: Bool,
 ) with scenarios {
-  with_dumps_and_ids([], listed.map(id => "WXYZ-{id}").join("\n"), () => {
-    write_file("configs/empty", "")
-    for at, device in devices {
-      write_file("configs/r{at}", device.dump(layout).replace("AB-", "WXYZ-"))
-    }
-
-    option = if has_near_misses { "--near-misses" } else { "" }
-    write_file("links.csv", "old")
+  option = if has_near_misses { "--near-misses" } else { "" }
+  with_network(devices.map(device => device.dump(layout)), listed, () => {
     plain = run_command("{command} {option}")
     table = read_file("links.csv")
     write_file("links.csv", "old")
