@@ -82,6 +82,15 @@ pub fn search_folder(
   Findings { mentions, sightings, warnings: warnings.messages }
 }
 
+// Whether a listing of the folder has shown a regular file at this path, which isn't hidden.
+pub spec fn is_listed_dump(path: Path, folder: Path) -> Bool {
+  any io.walk(walked, _, _) returned entries {
+    walked == folder and any entry in entries {
+      entry.path == path and entry.stat.kind is :file and not is_hidden(entry.name)
+    }
+  }
+}
+
 spec fn has_each_block(mentions: Mentions, device: Text, parsed: Dump) -> Bool {
   every name, _ in parsed.blocks { mentions.has(Interface { device, name }) }
 }

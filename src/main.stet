@@ -3,6 +3,7 @@
 // Saves the link table, and prints the problems and their counts. With --report, it saves those
 // too, and prints just the counts.
 import cli
+import file_details
 import io
 import system
 import unicode
@@ -16,6 +17,7 @@ import text/encoding
 import ./configs { Findings }
 import ./inventory
 import ./output_paths { Clash, Destination, Inputs }
+import ./symlinks
 
 // Maps the links between interfaces, by finding circuit IDs in configuration dumps.
 data Options {
@@ -80,7 +82,28 @@ fn read_inventory(options: Options) -> Set<Text> {
   }
 }
 
+// package.stet has to let the links on the way to an output be read, wherever they are. So it's
+// these claims that keep other files from being read. The calls here, apart from io.read and the
+// save, only look at names, kinds and links.
+claim never uses files except [run]
+
+claim never uses files except [
+  io.read,
+  save,
+  io.walk,
+  io.stat,
+  io.is_same_file,
+  io.is_within,
+  file_details.resolve_link,
+  symlinks.goes_by_link_in,
+]
+
 fn run(options: Options) {
+  // The only files that are read are the inventory and the dumps.
+  claim before io.read(path, _) {
+    path == options.inventory.path() or configs.is_listed_dump(path, options.configs.path())
+  }
+
   // The only files that are changed are --out and --report, and only once that's known to leave the
   // inputs alone.
   claim never uses files except [files.read, save]
