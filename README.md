@@ -1,11 +1,14 @@
 # Circuit ID Link Mapper
 
-`circuit-links` finds a carrier's circuit IDs in a folder of device configuration dumps, and pairs the two interfaces that share an ID into a link. It saves the links as CSV, and prints the problems and their counts.
+In an inherited network, the only record of which port connects to which may be the carrier's circuit ID, typed into the interfaces' descriptions. `circuit-links` recovers that map. You give it a folder of device configuration dumps and the carrier's inventory of IDs, and it pairs the two interfaces that share an ID into a link. It saves the links as a CSV table, and prints the problems that are left to clean up.
 
-    stet release -o out/circuit-links    # builds it
-    out/circuit-links example/configs example/inventory.csv --column "Circuit ID" -o out/links.csv
+## Running it
+From the top of this project, build the tool and run it on the example. The build takes about half a minute.
 
-That prints a line for each problem, in an order that suits a `diff` with the last run:
+    stet build -o tmp/circuit-links
+    tmp/circuit-links example/configs example/inventory.csv --column "Circuit ID" -o tmp/links.csv
+
+The run prints a line for each problem, in an order that suits a `diff` with the last run, and then the counts:
 
     flagged      NX-2040: bergen-r1.conf ge-0/0/1, bergen-r1.conf ge-0/0/2, oslo-r1.cfg GigabitEthernet0/2
     single       NX-10012: oslo-r1.cfg GigabitEthernet0/2
@@ -20,22 +23,14 @@ That prints a line for each problem, in an order that suits a `diff` with the la
       never found                            1
     Interfaces with several IDs              1
 
-And out/links.csv holds:
+It saves this table in tmp/links.csv:
 
     circuit_id,device_a,interface_a,device_b,interface_b
     NX-1001,bergen-r1.conf,ge-0/0/0,oslo-r1.cfg,GigabitEthernet0/1
 
-It exits with 0 even if there are warnings, or problems to clean up, with 2 for a wrong command line or input that it can't read, and with 3 if it can't write its output. An inventory with no IDs, or a folder with no interfaces, is likely a failed export, so it's refused with 2 as well, and the last table stays.
+An ID on more than two interfaces is flagged, and makes no link. A file that may have been misread usually gets a warning on standard error, and [Limits](#limits) gives the exceptions.
 
-## Saving the report
-`--report FILE` saves the report, to compare with the next run's, and prints just the counts:
-
-    out/circuit-links example/configs example/inventory.csv --column "Circuit ID" -o out/links.csv --report out/report.txt
-
-FILE gets exactly what's printed without the option, including any near misses. Warnings still go to standard error, and aren't in it.
-- A file that's already there is replaced, whole or not at all. If the run is refused, or the table can't be saved, the last report stays.
-- The table is saved first. If the report then can't be saved, the new table stays, no counts are printed, and the run says why and exits with 3.
-- Like the table, FILE can't be the inventory, be in the folder of dumps, or go by way of a symbolic link that's in it. Nor can it be the table's file. That's refused with 2, and nothing is saved.
+The tool exits with 0 even if there are warnings, or problems to clean up, with 2 for a wrong command line or input that it can't read, and with 3 if it can't write its output. An inventory with no IDs, or a folder with no interfaces, is likely a failed export, so it's refused with 2 as well, and the last table stays.
 
 ## Input
 - **The inventory** has an ID on each line. With `--column NAME`, it's a CSV table whose first row names the columns. An entry with no letter or digit of any script, such as `-` or `?`, is skipped as a blank one is. `N/A` and `TBD` are still IDs, and are searched for.
@@ -51,6 +46,16 @@ A dump that was captured from a terminal may have a pager's prompt at the start 
 
 Spaces that come after the last erasing code are the line's own indentation, as they are on the screen.
 
+## Saving the report
+`--report FILE` saves the report, to compare with the next run's, and prints just the counts:
+
+    tmp/circuit-links example/configs example/inventory.csv --column "Circuit ID" -o tmp/links.csv --report tmp/report.txt
+
+FILE gets exactly what's printed without the option, including any near misses. Warnings still go to standard error, and aren't in it.
+- A file that's already there is replaced, whole or not at all. If the run is refused, or the table can't be saved, the last report stays.
+- The table is saved first. If the report then can't be saved, the new table stays, no counts are printed, and the run says why and exits with 3.
+- Like the table, FILE can't be the inventory, be in the folder of dumps, or go by way of a symbolic link that's in it. Nor can it be the table's file. That's refused with 2, and nothing is saved.
+
 ## Near misses
 People type IDs by hand. `--near-misses` says which descriptions have a single or never found ID typed another way. Below the ID's problem line, it adds a line for each such interface, and it ends the counts with two more rows:
 
@@ -64,7 +69,7 @@ People type IDs by hand. `--near-misses` says which descriptions have a single o
 A text spells an ID if both have the same letters and digits in the same order. All other characters are ignored, and so is the case of ASCII letters. `O` counts as `0`, and `I` and `L` as `1`. The last row counts the IDs whose found and near-miss interfaces come to exactly two. A near miss makes no link, and the rest of the output is the same without the option.
 
 ## Limits
-These get no warning unless one is mentioned. The tool has only been tried on dumps that were written for its tests, and not on exports from real devices.
+The tool gives no warning of these limits, unless one is mentioned. It has only been tried on dumps that were made for its tests, and not on exports from real devices. [NOTES.md](NOTES.md) has the finer rules.
 
 ### Reading a dump
 - **Unindented blocks.** In a dump that indents no block, each runs up to the first `exit`, separator (`!` or `#` without words) or `interface` line. A nested section's `exit` ends it too, so IDs below that are missed. If an indented line or the dump's end comes first, the block has only its own line. If nothing separates it from the comments, banners or device-wide settings below it, their IDs count for it. In any other dump, and below a `formal` line, unindented lines count only if `exit` closes them.
@@ -97,41 +102,29 @@ These get no warning unless one is mentioned. The tool has only been tried on du
 - **A linked dump's target can be replaced if you name it directly.** If `configs/z.cfg` is a symbolic link to `../store/z.cfg`, then `-o configs/z.cfg` is refused, but `-o store/z.cfg` isn't. No run reads that file, since links are skipped.
 - **A link that's changed during a run** isn't noticed, if that comes between the check of an output's path and the save.
 
-[NOTES.md](NOTES.md) has the finer rules, for the input and for near misses.
-
 ## What's proved, and what's tested
-The proofs cover the way from interface blocks to the table and the report. Splitting a dump into those blocks is almost all only tested, and for Junos entirely so. If a dump is misread, a link can be wrong though every rule below holds. It's also only tested that a run accepts good input and finishes.
+The way from interface blocks to the table and the report is proved. Splitting a dump into those blocks is almost all only tested. So if a dump is misread, a link can be wrong though every proof holds.
 
-Proved:
-- **The inventory.** Every ID has a letter or a digit, whether it comes from a list or a table. A plain list's IDs are just its lines that have one, without the spaces around them.
-- **Cisco-style blocks.** Each line that's taken for an `interface` line begins a block, and no line is in two blocks.
-- **No false matches.** An ID that's found in a block is in the inventory, and is somewhere in that block with no ASCII letter, digit, dash or slash next to it.
-- **No missed matches.** An ID is found if on each side it has the block's edge, or an ASCII character that isn't a letter, digit, dash or slash. The one exception is a prefix: inside such a mention of `AB-1.2`, the ID `AB-1` never counts. Both rules suppose that the search library reports every occurrence, which is only tested.
-- **Which interface gets an ID.** Every regular file in the folder's listing is read, unless it's hidden or is the inventory. Each of its blocks becomes an interface of that device, and has just the IDs that are found in that block.
-- **Statuses.** Every inventory ID gets exactly one: never found if it's on no interface, single on one, linked on two, and flagged on more. The status names just those interfaces. So a link joins exactly two distinct interfaces, and a flagged ID is in no link. Interfaces are distinct if their files or their names differ, so a port in two copies of a dump counts twice.
-- **The table.** The CSV writer is given the header, then a row for each linked ID with its two ends, and nothing else.
-- **The report.** Each ID that isn't linked has exactly one problem line, which begins with its status and the ID. Each interface with two or more IDs has one too, which names it. Apart from near misses there are no other problem lines, and no name can break a line in two. Each count is beside its own label.
-- **Near misses.** Each one quotes text from a description in its own interface's block, and some of that text spells its ID. That ID is never found, or is single on another interface. Finding where the descriptions are, and which letters count as alike, are only tested.
-- **What `--near-misses` adds.** Given the same blocks, it changes no interface's IDs and no row of the table. The report keeps every problem line and count, in order. It gains only a line for each near miss, below its ID's line, and two rows of counts.
-- **The run.** A run that succeeds makes the table and the report from this inventory and this folder. It hands the table over to be saved, and without `--report` it prints the report. No file is written but `--out` and `--report`. It's only tested that no second table replaces that one, and that no second report is printed.
-- **Saving the report.** Given the same IDs and near misses in each block, the text that's handed over to be saved is the one that's printed without `--report`. The table is saved first, then the report, and then the counts that the report ends with are printed. Nothing else goes to standard output, unless you named it as one of the files.
-- **Refusals.** No table is saved unless the inventory has an ID and the folder has an interface. A run that refuses its input saves nothing, and prints no report. The exit code and the message are only tested.
+### Proved for every input
+- **No ID is found by mistake.** A found ID is in the inventory, and is in that interface's block with no ASCII letter, digit, dash or slash beside it.
+- **No ID is missed** that has other ASCII characters, or the block's edges, on both sides. The exception is a prefix inside a longer ID, as `AB-1` is in `AB-1.2`, which never counts. This supposes that the search library reports every occurrence, which is only tested.
+- **Every ID gets exactly one status,** by how many interfaces have it. A link joins two interfaces that differ in file or name, and a flagged ID is in no link.
+- **The table and the report leave nothing out.** Each link has one row. Each other ID has one problem line, as does each interface with several IDs. The seven usual counts are right.
+- **A near miss is real.** It quotes its own interface's block, and part of the quote spells an ID that's single or never found. Near misses only add to the report, given the same blocks.
+- **Every dump is read, and no other file** but the inventory. Hidden files and links don't count as dumps.
+- **No file is written but `--out` and `--report`,** and the table comes first. The saved report is the text that would have been printed, given the same search results.
+- **A refused run saves nothing.** Nor is anything saved unless the inventory has an ID and the folder has an interface.
 
-Checked on every run:
-- An ID that the search library reports really is in the text, or else the run stops. "No false matches" rests on this check.
-- Neither `--out` nor `--report` leads to the inventory, into the folder of dumps or through a symbolic link that's in it, and `--report` doesn't lead to the table's file. It's proved that these checks come before each save, and the checks themselves are only tested. One test draws links inside and outside the folder.
+### Checked on every run
+- An ID that the search library reports really is in the text, or else the run stops. The first proof above rests on this.
+- Neither output would change an input or land among the dumps, and the report wouldn't replace the table. It's proved that these checks come before each save, but the checks themselves are only tested.
 
-Only tested:
-- The rest of splitting a dump into blocks: Junos, banners, pager prompts, which lines are `interface` lines, where each block ends, what it's named, and joining the blocks that share a name. So it's only tested that a port that's declared on several lines is one interface, and can't be linked to itself. Mixes of Cisco-style lines are compared with a plain model. Drawn networks are written out in each layout, with comments, banners, annotations and pager prompts, and the whole output is compared with what was put in them. Each known prompt is also put before each line with drawn codes around it, and has to change nothing or get its warning.
-- That the search reports every occurrence of every ID, and how neighbors outside ASCII are treated. Both are compared with a plain search on generated text.
-- That no near miss is overlooked, which stretches don't count, how much is quoted, and which IDs would have two ends. These are compared with plain models, on generated text and on drawn networks in each layout.
-- That `--near-misses` leaves the blocks, the warnings, the exit code and the lining up of the counts as they are. Drawn networks are run with it and without.
-- That `--report` leaves the search, the table, the warnings and the exit code as they are, and that its file holds the report. Drawn networks are run with it and without, and so is one with a report of 250,000 lines.
-- That the saved file holds the table, listing the folder, which files count as hidden, decoding their text, reading a CSV inventory, and the warnings.
-- The table's quoting, the lining up of the counts, and the rest of each problem line: the interfaces after an ID, or the IDs after an interface.
-- That the table and the report are each saved whole or not at all, even if the power fails.
-- That damaged dumps of several megabytes, which repeat one odd line or mark, are read in seconds at most.
-- A network of 900 devices, 90,000 interfaces and 20,000 IDs, whose whole output is checked. It takes under a second.
-- Near misses on 200,000 interfaces with 50,000 IDs that are all mistyped, and in descriptions of a megabyte.
+### Only tested
+- **Reading the input.** That covers listing the folder, which files are hidden, decoding text, CSV inventories, prompts, banners, Junos, and each block's name and end. Generated networks are written out in every layout, and the output is compared with what was put in them.
+- **The rest of the search.** Plain, slow models check that no occurrence or near miss is overlooked, and how characters outside ASCII are treated. Tests also cover where the descriptions are, which letters look alike, and which IDs would have two ends if corrected.
+- **What you see.** That covers warnings, exit codes, the table's quoting, the interfaces and IDs that a problem line lists, and that good input is accepted.
+- **The options.** Generated networks are run with and without `--near-misses` and `--report`, which must change nothing else.
+- **Saving.** Each file holds its text, and is saved whole or not at all, even if the power fails.
+- **Speed.** A network of 900 devices, 90,000 interfaces and 20,000 IDs takes under a second. Damaged dumps of several megabytes take seconds at most.
 
-To list the claims, run `stet prove src/main.stet --list-claims`. Without the file name, those in the folders that have an entry in package.stet are marked "no program uses it". That mark comes from the entries and takes nothing from the proofs: the program does call that code, and `stet prove` fails if one of its claims is false.
+`stet prove` checks the proofs, and `stet test --scripts` runs the tests. `stet prove src/main.stet --list-claims` gives the exact words of all that's proved, including some smaller rules that aren't listed here.
