@@ -115,7 +115,8 @@ fn run(options: Options) {
     }
   }
 
-  // A report is only saved after its table, and not over it.
+  // Each file is saved at most once. A report is only saved after its table, and not over it.
+  claim save(:table).calls.size <= 1 and save(:report).calls.size <= 1
   claim before save(output, path, _) {
     match output {
       :table => path == options.out.path()
@@ -129,7 +130,7 @@ fn run(options: Options) {
   // It prints once, and with --report, only after the report is saved.
   claim never uses Stdout except [save, print]
   claim before print(_, _) { options.report is none or save(:report) returned _ }
-  claim save(:report).calls.size <= 1 and print.calls.size <= 1
+  claim print.calls.size <= 1
 
   // A table is only saved if there were IDs to look for, and interfaces to look in.
   claim before save(_, _, _) {
